@@ -1,0 +1,19 @@
+# Notes
+
+## Open questions about the spec
+- **What unit is "bacterial mass" in?** It's the milligrams of nitrogen that the bacteria hold, so
+  that it enters the balance as it stands. Dry mass is roughly eight times as much.
+- **Does a water change remove bacteria?** No. They live on the filter and the gravel.
+- **Does food turn into ammonia at once?** Yes, and a feeding is given as the nitrogen that it adds.
+- **Do bacteria die?** Only if the user gives a decay rate. Their nitrogen then returns as ammonia.
+- **Is the tolerance absolute or relative?** Absolute, in milligrams of nitrogen, like the residual.
+
+## Rules that must always hold
+1. I never see a negative amount, and no amount was clipped to zero to spare me one.
+2. The nitrogen in my water and bacteria is what I started with, plus food and fresh water, minus
+   what I drained.
+3. If that's ever off by more than my tolerance, the run stops there and tells me the time and the
+   residual. It doesn't stop for less.
+4. The curves follow my rate constants, however fast one change is beside another.
+5. Each feeding and water change happens exactly once, at the time that I gave.
+6. A mistake in my file is pointed out, and never guessed at.
