@@ -1,0 +1,65 @@
+// Where a tank's nitrogen is, and how feedings and water changes move it.
+
+pub type NonNegative = F64 where 0.0 <= it <= F64.max_value()
+pub type Positive = F64 where 0.0 < it <= F64.max_value()
+pub type Fraction = F64 where 0.0 <= it <= 1.0
+
+// Concentrations, in milligrams of nitrogen per liter.
+pub data Water {
+  ammonia: NonNegative = 0.0,
+  nitrite: NonNegative = 0.0,
+  nitrate: NonNegative = 0.0,
+}
+
+// The milligrams of nitrogen in each of its five forms. AOB are the bacteria that oxidize ammonia,
+// and NOB are those that oxidize nitrite.
+pub data Pools { ammonia: F64, nitrite: F64, nitrate: F64, aob: F64, nob: F64 }
+
+// This isn't `x >= 0.0`, because an overflow can produce a NaN, which has no sign. The solver and
+// the audit both refuse a NaN.
+pub spec fn is_not_negative(x: F64) -> Bool { not (x < 0.0) }
+
+pub spec fn has_no_negative(pools: Pools) -> Bool {
+  is_not_negative(pools.ammonia)
+    and is_not_negative(pools.nitrite)
+    and is_not_negative(pools.nitrate)
+    and is_not_negative(pools.aob)
+    and is_not_negative(pools.nob)
+}
+
+pub fn Pools.new(volume: Positive, water: Water, aob: NonNegative, nob: NonNegative) -> Pools {
+  claim has_no_negative(result)
+
+  Pools {
+    ammonia: water.ammonia * volume,
+    nitrite: water.nitrite * volume,
+    nitrate: water.nitrate * volume,
+    aob,
+    nob,
+  }
+}
+
+pub fn Pools.dissolved(self) -> F64 { @ammonia + @nitrite + @nitrate }
+
+pub fn Pools.total(self) -> F64 { @dissolved() + @aob + @nob }
+
+pub fn Pools.after_feeding(self, nitrogen: NonNegative) -> Pools {
+  claim if has_no_negative(self) { has_no_negative(result) }
+
+  Pools { ..self, ammonia: @ammonia + nitrogen }
+}
+
+// Drains a share of the water and refills the tank. The bacteria live on surfaces, so they stay.
+pub fn Pools.after_water_change(self, share: Fraction, volume: Positive, fresh: Water) -> Pools {
+  claim if has_no_negative(self) { has_no_negative(result) }
+  claim identical(result.aob, @aob) and identical(result.nob, @nob)
+
+  kept = 1.0 - share
+  liters = share * volume
+  Pools {
+    ..self,
+    ammonia: @ammonia * kept + fresh.ammonia * liters,
+    nitrite: @nitrite * kept + fresh.nitrite * liters,
+    nitrate: @nitrate * kept + fresh.nitrate * liters,
+  }
+}
