@@ -1,0 +1,50 @@
+// Tanks that several modules' tests share.
+import ./kinetics { Kinetics, Population }
+import ./tank { Pools }
+
+pub const ordinary = Kinetics {
+  volume: 100.0,
+  aob: Population { max_growth: 0.8, half_saturation: 1.0, yield: 0.02, decay: 0.05 },
+  nob: Population { max_growth: 0.6, half_saturation: 1.3, yield: 0.01, decay: 0.04 },
+}
+
+pub const half_cycled = Pools { ammonia: 200.0, nitrite: 50.0, nitrate: 10.0, aob: 2.0, nob: 0.5 }
+
+pub fn amounts(pools: Pools) -> [F64; 5] {
+  [pools.ammonia, pools.nitrite, pools.nitrate, pools.aob, pools.nob]
+}
+
+// Generated tanks are drawn as powers of ten, so that their rates differ by up to 18 of them.
+pub type Exponent = Int where -9 <= it <= 9
+pub type Percent = Int where 1 <= it <= 99
+
+pub fn power(exponent: Exponent) -> F64 { F64.from_decimal(1, exponent) }
+
+pub fn power_or_zero(exponent: Exponent?) -> F64 { exponent.map(power) else 0.0 }
+
+pub data AnyPopulation {
+  max_growth: Exponent?,
+  half_saturation: Exponent,
+  yield: Percent,
+  decay: Exponent?,
+}
+
+fn AnyPopulation.population(self) -> Population {
+  Population {
+    max_growth: power_or_zero(@max_growth),
+    half_saturation: power(@half_saturation),
+    yield: F64(@yield) / 100.0,
+    decay: power_or_zero(@decay),
+  }
+}
+
+pub data AnyTank { volume: Exponent, aob: AnyPopulation, nob: AnyPopulation, start: [Exponent?; 5] }
+
+pub fn AnyTank.kinetics(self) -> Kinetics {
+  Kinetics { volume: power(@volume), aob: @aob.population(), nob: @nob.population() }
+}
+
+pub fn AnyTank.pools(self) -> Pools {
+  mg = @start.map(power_or_zero)
+  Pools { ammonia: mg[0], nitrite: mg[1], nitrate: mg[2], aob: mg[3], nob: mg[4] }
+}
