@@ -1,0 +1,67 @@
+// Step control: chooses each step's length, so that its estimated error meets the user's accuracy.
+import ./kinetics { Kinetics }
+import ./patankar { Step }
+import ./tank { Pools, has_no_negative }
+
+// The relative error that one step may make. A much smaller one would be lost in rounding, and for
+// a larger one the estimate can't be trusted.
+pub type Accuracy = F64 where 1e-10 <= it <= 0.01
+
+// Below this many mg/L, a concentration's error is judged against this level and not against
+// itself. Otherwise, food that's eaten as fast as it appears would keep the steps short.
+const trace_concentration = 1e-3
+
+// Bacteria are judged against their own mass almost down to the smallest float, since the tiniest
+// seed decides when the tank will cycle.
+const trace_mass = 1e-290
+
+const first_step_days = 1e-3
+
+pub type Solver { kinetics: Kinetics, accuracy: Accuracy, next_days: F64 }
+
+pub data Progress { pools: Pools, days: F64 }
+
+pub fn Solver.new(kinetics: Kinetics, accuracy: Accuracy) -> Solver {
+  Solver { kinetics, accuracy, next_days: first_step_days }
+}
+
+// Takes one step of at most `max_days`, and shortens it until it's accurate enough. Returns none if
+// no step is, which happens when the numbers are beyond the range of a float.
+pub fn Solver.advance(edit self, pools: Pools, max_days: F64) -> Progress? {
+  claim if has_no_negative(pools) and result is some(progress) { has_no_negative(progress.pools) }
+  claim if result is some(progress) { 0.0 < progress.days <= max_days }
+
+  loop {
+    days = if @next_days < max_days { @next_days } else { max_days }
+    if not (days >= F64.smallest_normal()) { return none }
+    step = patankar.step(@kinetics, pools, days)
+    error = step.map(taken => @error(taken)) else F64.infinity()
+    @next_days = days * resize_factor(error)
+    if step is some(taken) and error <= 1.0 { return Progress { pools: taken.third_order, days } }
+  }
+}
+
+// The step's worst error, as a multiple of what's allowed.
+fn Solver.error(self, step: Step) -> F64 {
+  a = step.third_order
+  b = step.second_order
+  if not (a.total() + b.total()).is_finite() { return F64.infinity() }
+  trace = trace_concentration * @kinetics.volume
+  gaps = [
+    relative_gap(a.ammonia, b.ammonia, trace),
+    relative_gap(a.nitrite, b.nitrite, trace),
+    relative_gap(a.nitrate, b.nitrate, trace),
+    relative_gap(a.aob, b.aob, trace_mass),
+    relative_gap(a.nob, b.nob, trace_mass),
+  ]
+
+  (gaps.max() else panic("there are five")) / @accuracy
+}
+
+fn relative_gap(a: F64, b: F64, floor: F64) -> F64 {
+  if a == b { 0.0 } else { (a - b).abs() / (max(a, b) + floor) }
+}
+
+// The estimated error grows as the cube of a step's length. This aims a little under what's
+// allowed, and limits how far one estimate can move the length.
+fn resize_factor(error: F64) -> F64 { (0.9 / error.cbrt()).clamp(0.1, 5.0) }
