@@ -46,3 +46,36 @@ pub fn Kinetics.flows(self, pools: Pools) -> Flows {
     nob: @nob.turnover(pools.nitrite / @volume, pools.nob),
   }
 }
+
+// The milligrams per day that each pool gains.
+pub fn Flows.net(self) -> Pools {
+  Pools {
+    ammonia: @aob.decay + @nob.decay - @aob.growth - @aob.oxidation,
+    nitrite: @aob.oxidation - @nob.growth - @nob.oxidation,
+    nitrate: @nob.oxidation,
+    aob: @aob.growth - @aob.decay,
+    nob: @nob.growth - @nob.decay,
+  }
+}
+
+const no_turnover = Turnover { growth: 0.0, oxidation: 0.0, decay: 0.0 }
+
+// The derivative of `turnover` by the milligrams of food in the tank.
+fn Population.turnover_per_food(self, food: F64, mass: F64, volume: Positive) -> Turnover {
+  level = @half_saturation + food
+  growth = @max_growth * (@half_saturation / level) * mass / level / volume
+  Turnover { growth, oxidation: growth * (1.0 - @yield) / @yield, decay: 0.0 }
+}
+
+// The derivatives of `flows` by each pool, in the order of the fields of Pools.
+pub fn Kinetics.derivatives(self, pools: Pools) -> [Flows; 5] {
+  ammonia = pools.ammonia / @volume
+  nitrite = pools.nitrite / @volume
+  [
+    Flows { aob: @aob.turnover_per_food(ammonia, pools.aob, @volume), nob: no_turnover },
+    Flows { aob: no_turnover, nob: @nob.turnover_per_food(nitrite, pools.nob, @volume) },
+    Flows { aob: no_turnover, nob: no_turnover },
+    Flows { aob: @aob.turnover(ammonia, 1.0), nob: no_turnover },
+    Flows { aob: no_turnover, nob: @nob.turnover(nitrite, 1.0) },
+  ]
+}

@@ -5,10 +5,8 @@
 // amount. A pool that's running out therefore throttles its own outflows, so a step of any length
 // is stable, leaves nothing negative, and gives one pool just what it takes from another.
 import ./kinetics { Flows, Kinetics, Turnover, all_forward, is_forward }
+import ./steps { Step }
 import ./tank { Pools, has_no_negative, is_not_negative }
-
-// Two answers for the end of a step. Their difference estimates its error.
-pub data Step { third_order: Pools, second_order: Pools }
 
 // Returns none if the step is so long that its numbers leave the range of a float.
 pub fn step(kinetics: Kinetics, start: Pools, days: F64) -> Step? {

@@ -1,6 +1,8 @@
 // Step control: chooses each step's length, so that its estimated error meets the user's accuracy.
 import ./kinetics { Kinetics }
-import ./patankar { Step }
+import ./patankar
+import ./rosenbrock
+import ./steps { Step }
 import ./tank { Pools, has_no_negative }
 
 // The relative error that one step may make. A much smaller one would be lost in rounding, and for
@@ -34,11 +36,21 @@ pub fn Solver.advance(edit self, pools: Pools, max_days: F64) -> Progress? {
   loop {
     days = if @next_days < max_days { @next_days } else { max_days }
     if not (days >= F64.smallest_normal()) { return none }
-    step = patankar.step(@kinetics, pools, days)
+    step = try_step(@kinetics, pools, days)
     error = step.map(taken => @error(taken)) else F64.infinity()
     @next_days = days * resize_factor(error)
     if step is some(taken) and error <= 1.0 { return Progress { pools: taken.third_order, days } }
   }
+}
+
+// Neither method is enough alone. Rosenbrock's needs tiny steps to stay above zero once a pool has
+// run out, and Patankar's needs them when a fast pool follows a slow one, since it lags behind.
+fn try_step(kinetics: Kinetics, pools: Pools, days: F64) -> Step? {
+  claim if has_no_negative(pools) and days > 0.0 and result is some(taken) {
+    has_no_negative(taken.third_order)
+  }
+
+  rosenbrock.step(kinetics, pools, days) else patankar.step(kinetics, pools, days)
 }
 
 // The step's worst error, as a multiple of what's allowed.

@@ -79,6 +79,32 @@ test "food that's eaten in microseconds doesn't keep the steps short" {
   expect end.pools.ammonia.is_near(settled, 0.01 * settled)
 }
 
+// With Patankar steps alone, this took 100,310.
+test "fast growth that nearly cancels fast decay doesn't keep the steps short" {
+  kinetics = Kinetics {
+    volume: 1000.0,
+    aob: Population { max_growth: 1e4, half_saturation: 1000.0, yield: 0.01, decay: 1e4 },
+    nob: Population { max_growth: 0.0, half_saturation: 1.0, yield: 0.01, decay: 100.0 },
+  }
+
+  start = Pools { ammonia: 0.0, nitrite: 0.0, nitrate: 0.0, aob: 1.0, nob: 1e8 }
+  expect solve(kinetics, start, 30.0, 1e-3).steps < 10_000
+}
+
+// This tank booms and starves for three days, which takes short steps, and then it settles. With
+// Patankar steps alone, the settled part took over 100,000.
+test "a fast population that lives off a slow one doesn't keep the steps short" {
+  kinetics = Kinetics {
+    volume: 1.0,
+    aob: Population { max_growth: 1e5, half_saturation: 1e-7, yield: 0.09, decay: 1e4 },
+    nob: Population { max_growth: 1e-9, half_saturation: 1e6, yield: 0.86, decay: 0.01 },
+  }
+
+  start = Pools { ammonia: 1e8, nitrite: 1.0, nitrate: 1e-4, aob: 100.0, nob: 1e-5 }
+  settled = solve(kinetics, start, 4.0, 1e-6).pools
+  expect solve(kinetics, settled, 26.0, 1e-6).steps < 100
+}
+
 // Some of these tanks really do boom and starve thousands of times a day, and any method needs many
 // steps to follow that. So this follows each one for a month, or else for 10,000 steps.
 test "any tank keeps its nitrogen, and has nothing negative" (tank: AnyTank) {

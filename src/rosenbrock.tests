@@ -1,0 +1,42 @@
+import ./samples { amounts, half_cycled, ordinary }
+
+fn slopes_at(mg: Vector) -> Vector {
+  to_vector(ordinary.flows(to_pools(mg) else panic("they're positive")).net())
+}
+
+test "the Jacobian matches finite differences" {
+  column = each(0..5)
+  var nudge = [0.0; 5]
+  nudge[column] = 1e-3
+  above = slopes_at(add(amounts(half_cycled), 1.0, nudge))
+  below = slopes_at(add(amounts(half_cycled), -1.0, nudge))
+  for row, slope in to_vector(ordinary.derivatives(half_cycled)[column].net()) {
+    expect slope.is_near((above[row] - below[row]) / 2e-3, 1e-8)
+  }
+}
+
+fn ammonia_after_a_day(steps: Int) -> F64 {
+  var pools = half_cycled
+  for _ in 0..steps {
+    taken = step(ordinary, pools, 1.0 / F64(steps)) else panic("nothing runs out")
+    pools = taken.third_order
+  }
+
+  pools.ammonia
+}
+
+test "halving the step divides the error by eight" {
+  exact = ammonia_after_a_day(4096)
+  ratio = (ammonia_after_a_day(64) - exact) / (ammonia_after_a_day(128) - exact)
+  expect ratio.is_near(8.0, 0.5)
+}
+
+test "a step that overshoots zero is refused, and not clipped" {
+  expect step(ordinary, Pools { ..half_cycled, aob: 50.0 }, 1.0) is none
+}
+
+test "bacteria don't appear from nothing" {
+  taken = step(ordinary, Pools { ..half_cycled, nob: 0.0 }, 0.1) else panic("nothing runs out")
+  expect taken.third_order.nob == 0.0
+  expect taken.third_order.nitrate == half_cycled.nitrate
+}
