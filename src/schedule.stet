@@ -31,7 +31,7 @@ pub fn Schedule.new(entries: [Entry], end: Time) -> Schedule {
   Schedule { pending, end }
 }
 
-Schedule is Iterator {
+pub Schedule is Iterator {
   fn next(edit self) -> Event? {
     Pending { entry, rank } = try @pending.pop(is_sooner)
     last = min(entry.until else @end, @end)

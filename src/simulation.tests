@@ -1,0 +1,102 @@
+import ./samples { amounts, ordinary }
+
+const cycle = Plan {
+  kinetics: ordinary,
+  start_water: Water { ammonia: 2.0 },
+  start_aob: 0.01,
+  start_nob: 0.005,
+  fresh_water: Water { ammonia: 0.25, nitrate: 5.0 },
+  entries: [],
+  duration: 30 * 24h,
+  report_every: 24h,
+  tolerance: 1e-9,
+  accuracy: 1e-6,
+}
+
+fn history(plan: Plan) -> List<(Event, Pools)> {
+  var seen = List<(Event, Pools)>()
+  _ = run(plan, (event, state) => seen.push((event, state.pools)))
+  seen
+}
+
+test "ammonia peaks first, then nitrite, and nitrate is what's left" {
+  days = history(Plan { ..cycle, duration: 42 * 24h }).map(seen => seen.1)
+  expect days.find_max_by(pools => pools.ammonia) == 0
+  expect days.find_max_by(pools => pools.nitrite) is some(day) and 5 < day < 20
+  expect days.map(pools => pools.nitrate).is_sorted()
+  expect days[42].ammonia < 1.0 and days[42].nitrite < 1.0 and days[42].nitrate > 190.0
+}
+
+test "the start and the end are each reported once" {
+  (hours, expected) = each((48, "0 24 48"), (50, "0 24 48 50"), (5, "0 5"))
+  seen = history(Plan { ..cycle, duration: hours * 1h })
+  expect seen.map(((event, _)) => "{event.at / 1h}").join(" ") == expected
+}
+
+test "at one moment, the report comes first, and then the entries in their order" {
+  entries = [
+    Entry { action: :feed(40.0), at: 24h },
+    Entry { action: :change_water(0.5), at: 24h },
+    Entry { action: :feed(1.0), at: 24h },
+  ]
+
+  seen = history(Plan { ..cycle, start_aob: 0.0, start_nob: 0.0, duration: 24h, entries })
+  expect seen.map(((_, pools)) => pools.ammonia) == [200.0, 200.0, 240.0, 132.5, 133.5]
+}
+
+test "how often it reports doesn't change the answer" {
+  often = run(Plan { ..cycle, report_every: 7m }, (_, _) => {})
+  once = run(Plan { ..cycle, report_every: cycle.duration }, (_, _) => {})
+  for i, mg in amounts(once.pools) { expect mg.is_near(amounts(often.pools)[i], 1e-4 * mg) }
+}
+
+type Hour = Int where 0 <= it <= 720
+type Quarters = Int where 0 <= it <= 4
+type Chore = feed(u8) | change(Quarters)
+
+// This keeps its own books, from what an observer sees, and doesn't look at the ledger.
+test "the tank holds its start, plus food and fresh water, minus what was drained" (
+  chores: List<(Hour, Chore)>,
+) {
+  var entries = List<Entry>()
+  for (hour, chore) in chores {
+    action: Action = match chore {
+      :feed(mg) => :feed(F64(mg))
+      :change(quarters) => :change_water(F64(quarters) / 4.0)
+    }
+
+    entries.push(Entry { action, at: hour * 1h })
+  }
+
+  var owed = 200.015, chores_done = 0
+
+  // With hourly reports, the row before a chore shows the water that it starts from.
+  seen = history(Plan { ..cycle, entries, report_every: 1h, accuracy: 1e-3, tolerance: 1e-8 })
+  for i, (event, pools) in seen {
+    match event.action {
+      :report => {}
+      :feed(mg) => owed += mg
+      :change_water(share) => owed += share * (525.0 - amounts(seen[i - 1].1)[..3].sum())
+    }
+
+    if event.action is not :report { chores_done += 1 }
+    expect amounts(pools).sum().is_near(owed, 1e-8)
+  }
+
+  expect chores_done == chores.size
+}
+
+test "a drift stops the run at that step, and not at the next report" {
+  var reports = 0
+  _ = run(Plan { ..cycle, tolerance: 0.0, report_every: cycle.duration }, (_, _) => {
+    reports += 1
+  }) catch abort {
+    expect abort is :out_of_balance(day, residual)
+      and 0.0 < day < 5.0
+      and 0.0 < residual.abs() < 1e-12
+    expect reports == 1
+    return
+  }
+
+  panic("rounding should have exceeded a tolerance of zero")
+}
