@@ -48,3 +48,25 @@ pub fn AnyTank.pools(self) -> Pools {
   mg = @start.map(power_or_zero)
   Pools { ammonia: mg[0], nitrite: mg[1], nitrate: mg[2], aob: mg[3], nob: mg[4] }
 }
+
+// A plan with just the required settings. It has 12 lines.
+pub const least_plan = """
+  volume = 100
+  duration = 2d
+  report_every = 1d
+  tolerance = 1e-6
+  start.aob = 0
+  start.nob = 0
+  aob.max_growth = 0.8
+  aob.half_saturation = 1
+  aob.yield = 0.02
+  nob.max_growth = 0.6
+  nob.half_saturation = 1.3
+  nob.yield = 0.01
+  """
+
+// That plan with these lines at its end, in place of any that set the same names.
+pub fn plan_with(lines: [Str]) -> Text {
+  kept = least_plan.lines().filter(line => not lines.any(new => new.cut('=').0 == line.cut('=').0))
+  "{kept.join("\n")}\n{lines.join("\n")}\n"
+}

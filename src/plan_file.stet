@@ -1,0 +1,177 @@
+// Reads a plan from its text. Each line is a setting, `name = value`, or an entry in the schedule.
+import time
+import ./kinetics { Kinetics, Population, Yield }
+import ./schedule { Action, Entry, Period, Time }
+import ./simulation { Plan }
+import ./solver { Accuracy }
+import ./tank { Fraction, NonNegative, Positive, Water }
+
+// A setting that's missing has no line.
+pub data Mistake { line: Int?, message: Text }
+
+const default_accuracy: Accuracy = 1e-6
+
+const setting_names: List<Text> = [
+  "volume", "duration", "report_every", "tolerance", "accuracy",
+  "start.ammonia", "start.nitrite", "start.nitrate", "start.aob", "start.nob",
+  "fresh.ammonia", "fresh.nitrite", "fresh.nitrate",
+  "aob.max_growth", "aob.half_saturation", "aob.yield", "aob.decay",
+  "nob.max_growth", "nob.half_saturation", "nob.yield", "nob.decay",
+]
+
+pub fn parse(text: Str) -> Plan {
+  var settings = Settings { by_name: Map() }, entries = List<Entry>()
+  for index, whole_line in text.trim_prefix("\u{feff}").lines() {
+    line = index + 1
+    (content, _) = whole_line.cut('#')
+    if content.cut('=') is (name, some(value)) {
+      settings.add(Value { line, name: name.trim(), text: value.trim() })
+    } else if not content.is_blank() {
+      entries.push(parse_entry(line, content.words().list()))
+    }
+  }
+
+  Plan {
+    kinetics: Kinetics {
+      volume: settings.required("volume").positive(),
+      aob: settings.population("aob"),
+      nob: settings.population("nob"),
+    },
+    start_water: settings.water("start"),
+    start_aob: settings.required("start.aob").non_negative(),
+    start_nob: settings.required("start.nob").non_negative(),
+    fresh_water: settings.water("fresh"),
+    entries,
+    duration: settings.required("duration").period(),
+    report_every: settings.required("report_every").period(),
+    tolerance: settings.required("tolerance").non_negative(),
+    accuracy: settings.by_name.get("accuracy").map(value => value.accuracy()) else default_accuracy,
+  }
+}
+
+// Reads `feed MG` or `change PERCENT%`, and then `at TIME [every TIME [until TIME]]`.
+fn parse_entry(line: Int, words: [Str]) -> Entry {
+  action: Action = match words {
+    ["feed", amount, ..] => :feed(Value { line, name: "feed", text: amount }.non_negative())
+    ["change", share, ..] => :change_water(Value { line, name: "change", text: share }.percentage())
+    else => fail Mistake { line, message: "expected NAME = VALUE, feed MG or change PERCENT%" }
+  }
+
+  (first, period, last): (Str, Str?, Str?) = match words[2..] {
+    ["at", a] => (a, none, none)
+    ["at", a, "every", b] => (a, b, none)
+    ["at", a, "every", b, "until", c] => (a, b, c)
+    else => fail Mistake {
+      line,
+      message: "expected at TIME [every TIME [until TIME]] after the amount",
+    }
+  }
+
+  entry = Entry {
+    action,
+    at: Value { line, name: "at", text: first }.time(),
+    period: period.map(text => Value { line, name: "every", text }.period()),
+    until: last.map(text => Value { line, name: "until", text }.time()),
+  }
+
+  if entry.until is some(until) and until < entry.at {
+    fail Mistake { line, message: "until is earlier than at" }
+  }
+
+  entry
+}
+
+type Settings { by_name: Map<Text, Value> }
+
+fn Settings.add(edit self, take value: Value) {
+  name = value.name
+  if not setting_names.has(name) {
+    fail Mistake { line: value.line, message: "there's no setting called \"{name}\"" }
+  }
+
+  if @by_name.get(name) is some(earlier) {
+    fail Mistake { line: value.line, message: "{name} was already set on line {earlier.line}" }
+  }
+
+  @by_name[name] = value
+}
+
+fn Settings.required(self, name: Str) -> Value {
+  @by_name.get(name) else fail Mistake { line: none, message: "{name} isn't set" }
+}
+
+fn Settings.zero_unless_set(self, name: Str) -> NonNegative {
+  if @by_name.get(name) is some(value) { value.non_negative() } else { 0.0 }
+}
+
+fn Settings.water(self, prefix: Str) -> Water {
+  Water {
+    ammonia: @zero_unless_set("{prefix}.ammonia"),
+    nitrite: @zero_unless_set("{prefix}.nitrite"),
+    nitrate: @zero_unless_set("{prefix}.nitrate"),
+  }
+}
+
+fn Settings.population(self, prefix: Str) -> Population {
+  Population {
+    max_growth: @required("{prefix}.max_growth").non_negative(),
+    half_saturation: @required("{prefix}.half_saturation").positive(),
+    yield: @required("{prefix}.yield").yield(),
+    decay: @zero_unless_set("{prefix}.decay"),
+  }
+}
+
+// A value as the user wrote it, with what's needed to point at it.
+data Value { line: Int, name: Text, text: Text }
+
+fn Value.should_be(self, expected: Str) -> Mistake {
+  Mistake { line: @line, message: "{@name} should be {expected}, but is \"{@text}\"" }
+}
+
+// The sign is refused by its spelling, so that -0 doesn't get in and print as a negative amount.
+fn unsigned(text: Str) -> F64? {
+  if text.starts_with("-") { none } else { text.to_float() }
+}
+
+fn Value.non_negative(self) -> NonNegative {
+  if unsigned(@text) is some(x) and NonNegative.of(x) is some(number) { return number }
+  fail @should_be("a number that's 0 or more")
+}
+
+fn Value.positive(self) -> Positive {
+  if unsigned(@text) is some(x) and Positive.of(x) is some(number) { return number }
+  fail @should_be("a number above 0")
+}
+
+fn Value.yield(self) -> Yield {
+  if unsigned(@text) is some(x) and Yield.of(x) is some(number) { return number }
+  fail @should_be("a number above 0 and below 1")
+}
+
+fn Value.accuracy(self) -> Accuracy {
+  if unsigned(@text) is some(x) and Accuracy.of(x) is some(number) { return number }
+  fail @should_be("a number from 1e-10 to 0.01")
+}
+
+fn Value.percentage(self) -> Fraction {
+  if @text.strip_suffix("%") is some(digits)
+      and unsigned(digits) is some(percent)
+      and Fraction.of(percent / 100.0) is some(share) {
+    return share
+  }
+
+  fail @should_be("from 0% to 100%")
+}
+
+fn Value.time(self) -> Time {
+  if time.parse_duration(@text) is some(length) and Time.of(length) is some(at) { return at }
+  fail @should_be("a time since the start, such as 0d, 12h or 1.5d")
+}
+
+fn Value.period(self) -> Period {
+  if time.parse_duration(@text) is some(length) and Period.of(length) is some(period) {
+    return period
+  }
+
+  fail @should_be("a length of time above 0, such as 12h or 1.5d")
+}

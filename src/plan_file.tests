@@ -1,0 +1,102 @@
+import ./samples { least_plan, ordinary, plan_with }
+
+const full_plan = plan_with([
+  "start.ammonia = 1",
+  "start.nitrite = 2",
+  "start.nitrate = 3",
+  "start.aob = 4",
+  "start.nob = 5",
+  "fresh.ammonia = 6",
+  "fresh.nitrite = 7",
+  "fresh.nitrate=8  # a comment = with a sign",
+  "",
+  "aob.decay = 0.05",
+  "nob.decay = 0.04",
+  "accuracy = 1e-4",
+  "feed 20 at 0d",
+  "  change\t12.5% at 1w every 1d12h",
+  "feed 1e1 at 0.1d every 30m until 3d",
+])
+
+test "reads every setting, and each form of entry" {
+  expect parse(full_plan) == Plan {
+    kinetics: ordinary,
+    start_water: Water { ammonia: 1.0, nitrite: 2.0, nitrate: 3.0 },
+    start_aob: 4.0,
+    start_nob: 5.0,
+    fresh_water: Water { ammonia: 6.0, nitrite: 7.0, nitrate: 8.0 },
+    entries: [
+      Entry { action: :feed(20.0), at: 0s },
+      Entry { action: :change_water(0.125), at: 168h, period: 36h },
+      Entry { action: :feed(10.0), at: 144m, period: 30m, until: 72h },
+    ],
+    duration: 48h,
+    report_every: 24h,
+    tolerance: 1e-6,
+    accuracy: 1e-4,
+  }
+}
+
+test "what's left out is zero, apart from the accuracy" {
+  plan = parse(least_plan)
+  expect plan.start_water == Water {} and plan.fresh_water == Water {}
+  expect plan.kinetics.aob.decay == 0.0 and plan.kinetics.nob.decay == 0.0
+  expect plan.accuracy == 1e-6
+}
+
+test "reads a file from Windows" {
+  expect parse("\u{feff}" + full_plan.replace("\n", "\r\n")) == parse(full_plan)
+}
+
+fn mistake_in(text: Str) -> Mistake? {
+  _ = parse(text) catch mistake { return mistake }
+  none
+}
+
+test "each required setting is missed by name" {
+  line = least_plan.lines()[each(0..12)]
+  expect mistake_in(least_plan.replace(line, ""))
+    == Mistake { line: none, message: "{line.cut(' ').0} isn't set" }
+}
+
+test "a mistake is reported with its line" {
+  (line, message) = each(
+    ("volme = 1", "there's no setting called \"volme\""),
+    ("volume=1", "volume was already set on line 1"),
+    ("volume = 0", "volume should be a number above 0, but is \"0\""),
+    ("volume = 100 L", "volume should be a number above 0, but is \"100 L\""),
+    ("start.aob = -0", "start.aob should be a number that's 0 or more, but is \"-0\""),
+    ("tolerance = nan", "tolerance should be a number that's 0 or more, but is \"nan\""),
+    ("aob.decay = 1e999", "aob.decay should be a number that's 0 or more, but is \"1e999\""),
+    ("nob.yield = 1", "nob.yield should be a number above 0 and below 1, but is \"1\""),
+    ("accuracy = 0.5", "accuracy should be a number from 1e-10 to 0.01, but is \"0.5\""),
+    (
+      "duration = 42",
+      "duration should be a length of time above 0, such as 12h or 1.5d, but is \"42\"",
+    ),
+    ("dose 1 at 1d", "expected NAME = VALUE, feed MG or change PERCENT%"),
+    ("feed -1 at 1d", "feed should be a number that's 0 or more, but is \"-1\""),
+    ("change 0.25 at 1d", "change should be from 0% to 100%, but is \"0.25\""),
+    ("change 101% at 1d", "change should be from 0% to 100%, but is \"101%\""),
+    ("feed 1 at 1d until 2d", "expected at TIME [every TIME [until TIME]] after the amount"),
+    (
+      "feed 1 at -1d",
+      "at should be a time since the start, such as 0d, 12h or 1.5d, but is \"-1d\"",
+    ),
+    (
+      "feed 1 at 1d every 0d",
+      "every should be a length of time above 0, such as 12h or 1.5d, but is \"0d\"",
+    ),
+    ("feed 1 at 2d every 1d until 1d", "until is earlier than at"),
+  )
+
+  text = plan_with([line])
+  expect mistake_in(text) == Mistake { line: text.count("\n"), message }
+}
+
+test "a damaged plan is read or refused, without a panic" (position: u16, new_byte: u8?) {
+  var damaged = copy full_plan.bytes
+  index = Int(position) % damaged.size
+  if new_byte is some(byte) { damaged[index] = byte } else { damaged.truncate(index) }
+  _ = mistake_in(damaged.utf8_lossy())
+}
