@@ -1,6 +1,6 @@
 // The nitrogen accounting. A tank's state is only kept in an Audited, which can't be out of
 // balance.
-import ./tank { Fraction, NonNegative, Pools, Positive, Water, has_no_negative }
+import ./tank { Fraction, NonNegative, Pools, Positive, Water, has_no_negative, is_not_negative }
 
 // What has entered and left the tank, in milligrams. The solver never writes to it.
 pub data Ledger {
@@ -23,15 +23,20 @@ pub type Audited {
   pub readonly ledger: Ledger,
   pub readonly tolerance: NonNegative,
 }
-  claim has_no_negative(@pools)
+  claim has_no_negative(@pools) and has_no_negative_total(@ledger)
   claim unaccounted(@pools, @ledger).abs() <= @tolerance
 
 spec fn unaccounted(pools: Pools, ledger: Ledger) -> F64 {
   pools.ammonia + pools.nitrite + pools.nitrate + pools.aob + pools.nob - ledger.expected
 }
 
+spec fn has_no_negative_total(ledger: Ledger) -> Bool {
+  is_not_negative(ledger.started) and is_not_negative(ledger.fed)
+    and is_not_negative(ledger.refilled) and is_not_negative(ledger.drained)
+}
+
 fn audit(pools: Pools, ledger: Ledger, tolerance: NonNegative, day: F64) -> Audited {
-  proved require has_no_negative(pools)
+  proved require has_no_negative(pools) and has_no_negative_total(ledger)
 
   claim succeeds == (unaccounted(pools, ledger).abs() <= tolerance)
   claim if succeeds {

@@ -1,0 +1,85 @@
+// The text of a run's output: a table to read, or CSV to plot.
+import printf
+import ./balance { Abort, Audited }
+import ./schedule { Action, Event, to_days }
+import ./tank { NonNegative, Positive, is_not_negative }
+
+pub type Style = aligned | csv
+
+const column_width = 11
+
+pub fn header(style: Style) -> Text {
+  match style {
+    :aligned => line(style, ["day", "ammonia", "nitrite", "nitrate", "AOB", "NOB", "residual"], "")
+      + line(style, ["", "mg N/L", "mg N/L", "mg N/L", "mg N", "mg N", "mg N"], "")
+    :csv => "day,ammonia_mg_l,nitrite_mg_l,nitrate_mg_l,aob_mg,nob_mg,residual_mg,event\n"
+  }
+}
+
+pub fn row(style: Style, volume: Positive, event: Event, state: Audited) -> Text {
+  pools = state.pools
+  cells = [
+    number(style, to_days(event.at)),
+    amount(style, pools.ammonia / volume),
+    amount(style, pools.nitrite / volume),
+    amount(style, pools.nitrate / volume),
+    amount(style, pools.aob),
+    amount(style, pools.nob),
+    residual(style, state.residual()),
+  ]
+
+  line(style, cells, describe(event.action))
+}
+
+pub fn summary(state: Audited) -> Text {
+  ledger = state.ledger
+  rows = [
+    ("at the start", amount(:aligned, ledger.started)),
+    ("+ food", amount(:aligned, ledger.fed)),
+    ("+ fresh water", amount(:aligned, ledger.refilled)),
+    ("- drained", amount(:aligned, ledger.drained)),
+    ("at the end", amount(:aligned, state.pools.total())),
+    ("residual", residual(:aligned, state.residual())),
+  ]
+
+  lines = rows.map(((label, mg)) => "  {label.pad_end(14)} {mg.pad_start(column_width)}\n")
+  "\nNitrogen balance, in mg\n{lines.join("")}"
+}
+
+pub fn abort_message(abort: Abort, tolerance: NonNegative) -> Text {
+  match abort {
+    :out_of_balance(day, mg) => "aborted at day {day}: nitrogen is out of balance, with a residual of {mg} mg (tolerance {tolerance} mg)"
+    :out_of_range(day) => "aborted at day {day}: the amounts or rates are too large to compute"
+  }
+}
+
+fn describe(action: Action) -> Text {
+  match action {
+    :report => ""
+    :feed(nitrogen) => "feed {nitrogen}"
+    :change_water(share) => "change {printf.format_double(share * 100.0, 'g', 12)}%"
+  }
+}
+
+fn line(style: Style, cells: [Text], note: Str) -> Text {
+  if style is :csv { return "{cells.join(",")},{note}\n" }
+  columns = cells.map(cell => cell.pad_start(column_width)).join(" ")
+  if note.is_empty() { "{columns}\n" } else { "{columns}  {note}\n" }
+}
+
+// Every concentration and mass is printed through this.
+fn amount(style: Style, x: F64) -> Text {
+  proved require is_not_negative(x)
+
+  number(style, x)
+}
+
+// CSV has every digit. The table uses an exponent for a trace, which mustn't pass for zero.
+fn number(style: Style, x: F64) -> Text {
+  if style is :csv { return "{x}" }
+  if x == 0.0 or 0.01 <= x < 1e6 { x.to_fixed(4) } else { printf.format_double(x, 'e', 3) }
+}
+
+fn residual(style: Style, mg: F64) -> Text {
+  if style is :csv or mg == 0.0 { "{mg}" } else { printf.format_double(mg, 'e', 1) }
+}

@@ -1,0 +1,26 @@
+import ./samples { half_cycled }
+import ./tank { Pools }
+
+fn sample_row(style: Style, action: Action) -> Text {
+  drifted = Pools { ..half_cycled, nitrate: 9.75 }
+  state = Audited(half_cycled, 1.0).after_step(drifted, 1.0) catch _ { panic("it's within 1 mg") }
+  row(style, 100.0, Event { action, at: 36h }, state)
+}
+
+test "a row has concentrations for the water, and masses for the bacteria" {
+  expect sample_row(:aligned, :report)
+    == "     1.5000      2.0000      0.5000      0.0975      2.0000      0.5000    -2.5e-01\n"
+  expect sample_row(:aligned, :feed(2.5)).ends_with("-2.5e-01  feed 2.5\n")
+  expect sample_row(:csv, :change_water(0.07)) == "1.5,2,0.5,0.0975,2,0.5,-0.25,change 7%\n"
+}
+
+test "a trace doesn't print as zero" {
+  expect number(:aligned, 0.0) == "0.0000"
+  expect number(:aligned, 1.25e-7) == "1.250e-07"
+  expect number(:aligned, 2e9) == "2.000e+09"
+}
+
+test "an abort gives the time and the residual" {
+  expect abort_message(:out_of_balance(3.25, -0.002), 0.001)
+    == "aborted at day 3.25: nitrogen is out of balance, with a residual of -0.002 mg (tolerance 0.001 mg)"
+}
