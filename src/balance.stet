@@ -31,8 +31,10 @@ spec fn unaccounted(pools: Pools, ledger: Ledger) -> F64 {
 }
 
 spec fn has_no_negative_total(ledger: Ledger) -> Bool {
-  is_not_negative(ledger.started) and is_not_negative(ledger.fed)
-    and is_not_negative(ledger.refilled) and is_not_negative(ledger.drained)
+  is_not_negative(ledger.started)
+    and is_not_negative(ledger.fed)
+    and is_not_negative(ledger.refilled)
+    and is_not_negative(ledger.drained)
 }
 
 fn audit(pools: Pools, ledger: Ledger, tolerance: NonNegative, day: F64) -> Audited {
