@@ -16,7 +16,7 @@ pub data Ledger {
 
 pub type Abort =
   | out_of_balance(day: F64, residual: F64)
-  | out_of_range(day: F64)  // The numbers are beyond the range of a float.
+  | out_of_range(day: F64)  // The numbers overflowed, or stalled the solver.
 
 pub type Audited {
   pub readonly pools: Pools,

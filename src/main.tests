@@ -77,7 +77,7 @@ test "numbers that overflow abort the run" with scenarios {
     outcome = run_command("-", input: plan_with(["feed 1e308 at 0d every 12h"]))
     expect outcome.exit_code == 4
     expect outcome.stderr
-      == "nitrify: aborted at day 0: the amounts or rates are too large to compute\n"
+      == "nitrify: aborted at day 0: the amounts or rates are too extreme to compute\n"
   })
 }
 

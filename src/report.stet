@@ -49,7 +49,7 @@ pub fn summary(state: Audited) -> Text {
 pub fn abort_message(abort: Abort, tolerance: NonNegative) -> Text {
   match abort {
     :out_of_balance(day, mg) => "aborted at day {day}: nitrogen is out of balance, with a residual of {mg} mg (tolerance {tolerance} mg)"
-    :out_of_range(day) => "aborted at day {day}: the amounts or rates are too large to compute"
+    :out_of_range(day) => "aborted at day {day}: the amounts or rates are too extreme to compute"
   }
 }
 

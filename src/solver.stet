@@ -19,27 +19,52 @@ const trace_mass = 1e-290
 
 const first_step_days = 1e-3
 
-pub type Solver { kinetics: Kinetics, accuracy: Accuracy, next_days: F64 }
+const second_in_days = 1.0 / 86_400.0
+
+pub type Solver {
+  kinetics: Kinetics,
+  accuracy: Accuracy,
+  next_days: F64 = first_step_days,
+
+  // Amounts that are hundreds of powers of ten apart can keep the steps tiny forever. At this pace
+  // a run is already slower than the real tank, so it's better to say so than to hang.
+  max_steps_per_second: Size = 10_000_000,
+  steps_this_second: Int = 0,
+  days_this_second: F64 = 0.0,
+}
 
 pub data Progress { pools: Pools, days: F64 }
 
 pub fn Solver.new(kinetics: Kinetics, accuracy: Accuracy) -> Solver {
-  Solver { kinetics, accuracy, next_days: first_step_days }
+  Solver { kinetics, accuracy }
 }
 
 // Takes one step of at most `max_days`, and shortens it until it's accurate enough. Returns none if
-// no step is, which happens when the numbers are beyond the range of a float.
+// no step is, which happens when the numbers are beyond the range of a float, or if it has stalled.
 pub fn Solver.advance(edit self, pools: Pools, max_days: F64) -> Progress? {
   claim if has_no_negative(pools) and result is some(progress) { has_no_negative(progress.pools) }
   claim if result is some(progress) { 0.0 < progress.days <= max_days }
 
+  if @steps_this_second >= @max_steps_per_second { return none }
   loop {
     days = if @next_days < max_days { @next_days } else { max_days }
     if not (days >= F64.smallest_normal()) { return none }
     step = try_step(@kinetics, pools, days)
     error = step.map(taken => @error(taken)) else F64.infinity()
     @next_days = days * resize_factor(error)
-    if step is some(taken) and error <= 1.0 { return Progress { pools: taken.third_order, days } }
+    if step is some(taken) and error <= 1.0 {
+      @count_step(days)
+      return Progress { pools: taken.third_order, days }
+    }
+  }
+}
+
+fn Solver.count_step(edit self, days: F64) {
+  @steps_this_second += 1
+  @days_this_second += days
+  if @days_this_second >= second_in_days {
+    @steps_this_second = 0
+    @days_this_second = 0.0
   }
 }
 

@@ -125,3 +125,26 @@ test "gives up on rates that overflow" {
   var solver = Solver(Kinetics { ..ordinary, aob }, 1e-6)
   expect solver.advance(half_cycled, 1.0) is none
 }
+
+// Follows a tank for a day with a low limit on the pace, and returns whether it got through.
+fn keeps_pace(kinetics: Kinetics, start: Pools) -> Bool {
+  var solver = Solver { kinetics, accuracy: 1e-10, max_steps_per_second: 100 }
+  var pools = start, left = 1.0
+  while left > 0.0 {
+    progress = solver.advance(pools, left) else return false
+    pools = progress.pools
+    left -= progress.days
+  }
+
+  true
+}
+
+test "gives up on a tank that stalls, but not on one that just takes many steps" {
+  aob = Population { ..ordinary.aob, max_growth: 1e135 }
+  expect not keeps_pace(
+    Kinetics { ..ordinary, aob },
+    Pools { ..half_cycled, ammonia: 1e218, aob: 1e-198 },
+  )
+  expect solve(ordinary, half_cycled, 1.0, 1e-10).steps > 100
+  expect keeps_pace(ordinary, half_cycled)
+}
