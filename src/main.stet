@@ -53,7 +53,10 @@ fn print_run(plan: Plan, style: Style, shows_events: Bool) {
       }
     })
 
-    if style is :aligned { print(report.summary(end)) }
+    if style is :aligned { print(report.summary(end.state)) }
+    if end.has_lost_population {
+      io.print_error("nitrify: {report.lost_population_warning()}")
+    }
   })
 }
 

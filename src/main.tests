@@ -81,6 +81,16 @@ test "numbers that overflow abort the run" with scenarios {
   })
 }
 
+test "a population that starves beyond the range of a float gets a warning" with scenarios {
+  plan = plan_with(["start.nob = 1", "nob.decay = 1000"])
+  with_tool(() => {
+    outcome = run_command("-", input: plan)
+    expect outcome.exit_code == 0
+    expect outcome.stderr
+      == "nitrify: warning: a population fell below 1e-290 mg, so whether and when it regrows is unreliable\n"
+  })
+}
+
 fn refusal(message: Str) -> CommandResult {
   CommandResult { exit_code: 2, stderr: "nitrify: {message}\n" }
 }

@@ -2,6 +2,7 @@
 import printf
 import ./balance { Abort, Audited }
 import ./schedule { Action, Event, to_days }
+import ./solver { trace_mass }
 import ./tank { NonNegative, Positive, is_not_negative }
 
 pub type Style = aligned | csv
@@ -51,6 +52,10 @@ pub fn abort_message(abort: Abort, tolerance: NonNegative) -> Text {
     :out_of_balance(day, mg) => "aborted at day {day}: nitrogen is out of balance, with a residual of {mg} mg (tolerance {tolerance} mg)"
     :out_of_range(day) => "aborted at day {day}: the amounts or rates are too extreme to compute"
   }
+}
+
+pub fn lost_population_warning() -> Text {
+  "warning: a population fell below {trace_mass} mg, so whether and when it regrows is unreliable"
 }
 
 fn describe(action: Action) -> Text {

@@ -18,8 +18,10 @@ pub data Plan {
   accuracy: Accuracy,
 }
 
-// Calls `observe` with the state just after each event, and returns the state at the end.
-pub fn run<E>(plan: Plan, observe: fn(Event, Audited) fails E) -> Audited {
+pub data Ending { state: Audited, has_lost_population: Bool }
+
+// Calls `observe` with the state just after each event.
+pub fn run<E>(plan: Plan, observe: fn(Event, Audited) fails E) -> Ending {
   volume = plan.kinetics.volume
   var state =
     Audited(Pools(volume, plan.start_water, plan.start_aob, plan.start_nob), plan.tolerance)
@@ -31,7 +33,7 @@ pub fn run<E>(plan: Plan, observe: fn(Event, Audited) fails E) -> Audited {
     observe(event, state)
   }
 
-  state
+  Ending { state, has_lost_population: stepper.has_lost_population }
 }
 
 // These go first in the schedule, so that a report shows the water before a feeding or a water

@@ -45,8 +45,8 @@ test "at one moment, the report comes first, and then the entries in their order
 }
 
 test "how often it reports doesn't change the answer" {
-  often = run(Plan { ..cycle, report_every: 7m }, (_, _) => {})
-  once = run(Plan { ..cycle, report_every: cycle.duration }, (_, _) => {})
+  often = run(Plan { ..cycle, report_every: 7m }, (_, _) => {}).state
+  once = run(Plan { ..cycle, report_every: cycle.duration }, (_, _) => {}).state
   for i, mg in amounts(once.pools) { expect mg.is_near(amounts(often.pools)[i], 1e-4 * mg) }
 }
 

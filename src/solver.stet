@@ -15,7 +15,7 @@ const trace_concentration = 1e-3
 
 // Bacteria are judged against their own mass almost down to the smallest float, since the tiniest
 // seed decides when the tank will cycle.
-const trace_mass = 1e-290
+pub const trace_mass = 1e-290
 
 const first_step_days = 1e-3
 
@@ -25,6 +25,10 @@ pub type Solver {
   kinetics: Kinetics,
   accuracy: Accuracy,
   next_days: F64 = first_step_days,
+
+  // Whether a population has fallen below `trace_mass`. By the equations it could still come back,
+  // but floats can no longer say when.
+  pub readonly has_lost_population: Bool = false,
 
   // Amounts that are hundreds of powers of ten apart can keep the steps tiny forever. At this pace
   // a run is already slower than the real tank, so it's better to say so than to hang.
@@ -53,11 +57,15 @@ pub fn Solver.advance(edit self, pools: Pools, max_days: F64) -> Progress? {
     error = step.map(taken => @error(taken)) else F64.infinity()
     @next_days = days * resize_factor(error)
     if step is some(taken) and error <= 1.0 {
+      end = taken.third_order
+      if is_lost(pools.aob, end.aob) or is_lost(pools.nob, end.nob) { @has_lost_population = true }
       @count_step(days)
-      return Progress { pools: taken.third_order, days }
+      return Progress { pools: end, days }
     }
   }
 }
+
+fn is_lost(before: F64, after: F64) -> Bool { before > 0.0 and after < trace_mass }
 
 fn Solver.count_step(edit self, days: F64) {
   @steps_this_second += 1
