@@ -17,3 +17,17 @@
 4. The curves follow my rate constants, however fast one change is beside another.
 5. Each feeding and water change happens exactly once, at the time that I gave.
 6. A mistake in my file is pointed out, and never guessed at.
+
+## Other rules that a user would notice
+- There's always a row at the start and at the end, even if `report_every` doesn't divide `duration`.
+- A row shows the water before any feeding or water change at the same moment. Those then happen in
+  the order of their lines.
+- An entry at the very end still happens, and counts in the closing balance. Later ones never happen,
+  and aren't a mistake, so a run can be shortened without editing its schedule.
+- Times are rounded down to the microsecond. `m` is minutes, and `y` is 365 days.
+- An unknown or repeated setting is a mistake. Only the first mistake is reported.
+- A run that aborts keeps the rows that it has printed, and has no closing balance. Nor has CSV.
+- Concentrations below 0.001 mg/L are held to `accuracy` times that level, and not times their own.
+- If a population falls below 1e-290 mg, floats can't say whether or when it regrows. The run goes
+  on, and ends with a warning on standard error and exit code 0.
+- A run that needs ten million steps for one second in the tank has stalled, and exits with 4.
