@@ -37,6 +37,58 @@ spec fn has_no_negative_total(ledger: Ledger) -> Bool {
     and is_not_negative(ledger.drained)
 }
 
+// An abort gives the day. It's for the balance, with the residual, unless that has overflowed.
+spec fn reports(abort: Abort, day: F64, residual: F64) -> Bool {
+  match abort {
+    :out_of_balance(when, amount) =>
+      identical(when, day) and amount == residual and residual.is_finite()
+    :out_of_range(when) => identical(when, day) and not residual.is_finite()
+  }
+}
+
+// A feeding adds its nitrogen to the food and to the balance, and changes nothing else.
+spec fn with_food(ledger: Ledger, nitrogen: F64) -> Ledger {
+  Ledger { ..ledger, fed: ledger.fed + nitrogen, expected: ledger.expected + nitrogen }
+}
+
+// A water change takes its share of all that's dissolved, and brings in all that's in as many
+// liters of fresh water.
+spec fn with_water_change(
+  ledger: Ledger,
+  pools: Pools,
+  share: F64,
+  volume: F64,
+  fresh: Water,
+) -> Ledger {
+  taken = share * (pools.ammonia + pools.nitrite + pools.nitrate)
+  brought = share * volume * (fresh.ammonia + fresh.nitrite + fresh.nitrate)
+  Ledger {
+    ..ledger,
+    drained: ledger.drained + taken,
+    refilled: ledger.refilled + brought,
+    expected: ledger.expected - taken + brought,
+  }
+}
+
+// A bound on rounding needs a bound on the amounts. These allow a kilogram in each pool.
+spec fn is_aquarium_sized(state: Audited) -> Bool {
+  pools = state.pools
+  0.0 <= pools.ammonia <= 1e6
+    and 0.0 <= pools.nitrite <= 1e6
+    and 0.0 <= pools.nitrate <= 1e6
+    and 0.0 <= pools.aob <= 1e6
+    and 0.0 <= pools.nob <= 1e6
+    and state.ledger.expected.abs() <= 5e6
+}
+
+spec fn is_tap_sized(volume: F64, fresh: Water) -> Bool {
+  volume <= 1e4 and fresh.ammonia <= 100.0 and fresh.nitrite <= 100.0 and fresh.nitrate <= 100.0
+}
+
+spec fn has_room_for_rounding(state: Audited) -> Bool {
+  unaccounted(state.pools, state.ledger).abs() + 1e-7 <= state.tolerance
+}
+
 fn audit(pools: Pools, ledger: Ledger, tolerance: NonNegative, day: F64) -> Audited {
   proved require has_no_negative(pools) and has_no_negative_total(ledger)
 
@@ -46,9 +98,7 @@ fn audit(pools: Pools, ledger: Ledger, tolerance: NonNegative, day: F64) -> Audi
   }
 
   claim if succeeds { result.tolerance == tolerance }
-  claim if fails Abort.out_of_balance(when, amount) {
-    identical(when, day) and amount == unaccounted(pools, ledger)
-  }
+  claim if fails abort { reports(abort, day, unaccounted(pools, ledger)) }
 
   residual = pools.total() - ledger.expected
   if residual.abs() <= tolerance { return Audited { pools, ledger, tolerance } }
@@ -59,12 +109,25 @@ fn audit(pools: Pools, ledger: Ledger, tolerance: NonNegative, day: F64) -> Audi
 pub fn Audited.new(pools: Pools, tolerance: NonNegative) -> Audited {
   proved require has_no_negative(pools)
 
+  spec total = pools.ammonia + pools.nitrite + pools.nitrate + pools.aob + pools.nob
+  claim succeeds == total.is_finite()
+  claim if succeeds {
+    identical(result.pools, pools) and result.tolerance == tolerance
+  }
+
+  claim if succeeds {
+    identical(result.ledger, Ledger { started: total, expected: total })
+  }
+
+  claim if fails abort { abort is :out_of_range(day) and day == 0.0 }
+
   audit(pools, Ledger { started: pools.total(), expected: pools.total() }, tolerance, 0.0)
 }
 
 // The milligrams that the tank holds beyond what it should. It's negative if some are missing.
 pub fn Audited.residual(self) -> F64 {
   claim result.abs() <= @tolerance
+  claim result == unaccounted(@pools, @ledger)
 
   @pools.total() - @ledger.expected
 }
@@ -74,11 +137,29 @@ pub fn Audited.after_step(self, pools: Pools, day: F64) -> Audited {
 
   claim succeeds == (unaccounted(pools, @ledger).abs() <= @tolerance)
   claim if succeeds { identical(result.ledger, @ledger) }
+  claim if succeeds {
+    identical(result.pools, pools) and result.tolerance == @tolerance
+  }
+
+  claim if fails abort { reports(abort, day, unaccounted(pools, @ledger)) }
 
   audit(pools, @ledger, @tolerance, day)
 }
 
 pub fn Audited.after_feeding(self, nitrogen: NonNegative, day: F64) -> Audited {
+  spec fed = Pools { ..@pools, ammonia: @pools.ammonia + nitrogen }
+  spec books = with_food(@ledger, nitrogen)
+  claim succeeds == (unaccounted(fed, books).abs() <= @tolerance)
+  claim if succeeds {
+    identical(result.pools, fed) and identical(result.ledger, books)
+  }
+
+  claim if succeeds { result.tolerance == @tolerance }
+  claim if fails abort { reports(abort, day, unaccounted(fed, books)) }
+
+  // Only rounding can make a feeding abort a run.
+  claim if is_aquarium_sized(self) and nitrogen <= 1e6 and has_room_for_rounding(self) { succeeds }
+
   ledger = Ledger { ..@ledger, fed: @ledger.fed + nitrogen, expected: @ledger.expected + nitrogen }
   audit(@pools.after_feeding(nitrogen), ledger, @tolerance, day)
 }
@@ -92,6 +173,21 @@ pub fn Audited.after_water_change(
   fresh: Water,
   day: F64,
 ) -> Audited {
+  spec mixed = @pools.after_water_change(share, volume, fresh)
+  spec books = with_water_change(@ledger, @pools, share, volume, fresh)
+  claim succeeds == (unaccounted(mixed, books).abs() <= @tolerance)
+  claim if succeeds {
+    identical(result.pools, mixed) and identical(result.ledger, books)
+  }
+
+  claim if succeeds { result.tolerance == @tolerance }
+  claim if fails abort { reports(abort, day, unaccounted(mixed, books)) }
+
+  // Only rounding can make a water change abort a run, whatever is in the fresh water.
+  claim if is_aquarium_sized(self) and is_tap_sized(volume, fresh) and has_room_for_rounding(self) {
+    succeeds
+  }
+
   drained = share * @pools.dissolved()
   refilled = share * volume * (fresh.ammonia + fresh.nitrite + fresh.nitrate)
   ledger = Ledger {

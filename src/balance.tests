@@ -12,6 +12,17 @@ test "the ledger counts food, fresh water and drained water" {
   expect changed.pools.total() == 327.5
 }
 
+test "the ledger's totals add up over several events, with every form in the fresh water" {
+  tap = Water { ammonia: 1.0, nitrite: 2.0, nitrate: 4.0 }
+  var state = Audited(half_cycled, 0.0)
+  for _ in 0..2 {
+    state = state.after_feeding(40.0, 1.0).after_water_change(0.25, 100.0, tap, 2.0)
+  }
+
+  expect state.ledger
+    == Ledger { started: 262.5, fed: 80.0, refilled: 350.0, drained: 185.0, expected: 507.5 }
+}
+
 fn abort_of(change: fn() -> Audited fails Abort) -> Abort? {
   _ = change() catch abort { return abort }
   none
@@ -38,4 +49,14 @@ test "an overflow or a NaN never passes the audit" {
   expect abort_of(() => start.after_step(broken, 1.0)) == :out_of_range(1.0)
   expect abort_of(() => start.after_feeding(1e308, 1.0).after_feeding(1e308, 2.0))
     == :out_of_range(2.0)
+}
+
+test "an event neither forgives a leak nor changes the tolerance" {
+  tolerance = each(0.5, 1e12)
+  leaked = Audited(half_cycled, tolerance).after_step(with_extra_nitrate(-0.5), 1.0)
+  fed = leaked.after_feeding(40.0, 2.0)
+  changed = leaked.after_water_change(0.5, 100.0, Water { nitrite: 1.0 }, 2.0)
+  for state in [fed, changed] {
+    expect state.residual() == -0.5 and state.tolerance == tolerance
+  }
 }

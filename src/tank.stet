@@ -29,6 +29,10 @@ pub spec fn has_no_negative(pools: Pools) -> Bool {
 
 pub fn Pools.new(volume: Positive, water: Water, aob: NonNegative, nob: NonNegative) -> Pools {
   claim has_no_negative(result)
+  claim result.aob == aob and result.nob == nob
+  claim result.ammonia == water.ammonia * volume
+    and result.nitrite == water.nitrite * volume
+    and result.nitrate == water.nitrate * volume
 
   Pools {
     ammonia: water.ammonia * volume,
