@@ -38,6 +38,10 @@ fn to_vector(pools: Pools) -> Vector {
 fn to_pools(mg: Vector) -> Pools? {
   claim if result is some(pools) { has_no_negative(pools) }
 
+  // A negative amount, however small, is refused and never clipped.
+  claim (result is not none) == every amount in mg { amount >= 0.0 }
+  claim if result is some(pools) { identical(to_vector(pools), mg) }
+
   if not mg.all(amount => amount >= 0.0) { return none }
   Pools { ammonia: mg[0], nitrite: mg[1], nitrate: mg[2], aob: mg[3], nob: mg[4] }
 }

@@ -22,8 +22,8 @@ const first_step_days = 1e-3
 const second_in_days = 1.0 / 86_400.0
 
 pub type Solver {
-  kinetics: Kinetics,
-  accuracy: Accuracy,
+  pub readonly kinetics: Kinetics,
+  pub readonly accuracy: Accuracy,
   next_days: F64 = first_step_days,
 
   // Whether a population has fallen below `trace_mass`. By the equations it could still come back,
@@ -40,6 +40,8 @@ pub type Solver {
 pub data Progress { pools: Pools, days: F64 }
 
 pub fn Solver.new(kinetics: Kinetics, accuracy: Accuracy) -> Solver {
+  claim identical(result.kinetics, kinetics) and result.accuracy == accuracy
+
   Solver { kinetics, accuracy }
 }
 
@@ -48,6 +50,20 @@ pub fn Solver.new(kinetics: Kinetics, accuracy: Accuracy) -> Solver {
 pub fn Solver.advance(edit self, pools: Pools, max_days: F64) -> Progress? {
   claim if has_no_negative(pools) and result is some(progress) { has_no_negative(progress.pools) }
   claim if result is some(progress) { 0.0 < progress.days <= max_days }
+  claim identical(@kinetics, old @kinetics) and @accuracy == old @accuracy
+
+  // The answer is a method's own, for just that length of time. Nothing is clipped afterward.
+  claim if result is some(progress) {
+    try_step(@kinetics, pools, progress.days) is some(taken)
+      and identical(progress.pools, taken.third_order)
+      and is_within(@accuracy, taken, @kinetics.volume)
+  }
+
+  claim if result is some(progress) {
+    aob_is_lost = pools.aob > 0.0 and progress.pools.aob < 1e-290
+    nob_is_lost = pools.nob > 0.0 and progress.pools.nob < 1e-290
+    @has_lost_population == (old @has_lost_population or aob_is_lost or nob_is_lost)
+  }
 
   if @steps_this_second >= @max_steps_per_second { return none }
   loop {
@@ -63,6 +79,22 @@ pub fn Solver.advance(edit self, pools: Pools, max_days: F64) -> Progress? {
       return Progress { pools: end, days }
     }
   }
+}
+
+// The estimated error of each of the five amounts meets the accuracy. The floors are the ones in
+// NOTES.md, and are written out so that a change to the solver's own can't change this too.
+spec fn is_within(accuracy: F64, step: Step, volume: F64) -> Bool {
+  a = step.third_order
+  b = step.second_order
+  agree(a.ammonia, b.ammonia, 0.001 * volume, accuracy)
+    and agree(a.nitrite, b.nitrite, 0.001 * volume, accuracy)
+    and agree(a.nitrate, b.nitrate, 0.001 * volume, accuracy)
+    and agree(a.aob, b.aob, 1e-290, accuracy)
+    and agree(a.nob, b.nob, 1e-290, accuracy)
+}
+
+spec fn agree(a: F64, b: F64, floor: F64, accuracy: F64) -> Bool {
+  a == b or (a - b).abs() / (max(a, b) + floor) / accuracy <= 1.0
 }
 
 fn is_lost(before: F64, after: F64) -> Bool { before > 0.0 and after < trace_mass }
@@ -83,11 +115,18 @@ fn try_step(kinetics: Kinetics, pools: Pools, days: F64) -> Step? {
     has_no_negative(taken.third_order)
   }
 
+  claim identical(
+    result,
+    rosenbrock.step(kinetics, pools, days) else patankar.step(kinetics, pools, days),
+  )
+
   rosenbrock.step(kinetics, pools, days) else patankar.step(kinetics, pools, days)
 }
 
 // The step's worst error, as a multiple of what's allowed.
 fn Solver.error(self, step: Step) -> F64 {
+  claim if result <= 1.0 { is_within(@accuracy, step, @kinetics.volume) }
+
   a = step.third_order
   b = step.second_order
   if not (a.total() + b.total()).is_finite() { return F64.infinity() }
@@ -100,7 +139,16 @@ fn Solver.error(self, step: Step) -> F64 {
     relative_gap(a.nob, b.nob, trace_mass),
   ]
 
-  (gaps.max() else panic("there are five")) / @accuracy
+  worst = gaps.max() else panic("there are five")
+  prove if worst == worst {
+    every gap in gaps { gap <= worst }
+  }
+
+  prove if worst / @accuracy <= 1.0 {
+    every gap in gaps { gap / @accuracy <= 1.0 }
+  }
+
+  worst / @accuracy
 }
 
 fn relative_gap(a: F64, b: F64, floor: F64) -> F64 {

@@ -148,3 +148,19 @@ test "gives up on a tank that stalls, but not on one that just takes many steps"
   expect solve(ordinary, half_cycled, 1.0, 1e-10).steps > 100
   expect keeps_pace(ordinary, half_cycled)
 }
+
+// How many of 300 steps, each `seconds` long, a solver takes if it allows 100 in a second.
+fn steps_allowed(seconds: F64) -> Int {
+  var solver = Solver { kinetics: ordinary, accuracy: 1e-6, max_steps_per_second: 100 }
+  for step in 0..300 {
+    if solver.advance(half_cycled, seconds / 86_400.0) is none { return step }
+  }
+
+  300
+}
+
+test "a stall is ten million steps within one second of the tank's time" {
+  expect steps_allowed(0.0099) == 100
+  expect steps_allowed(0.0101) == 300
+  expect Solver(ordinary, 1e-6).max_steps_per_second == 10_000_000
+}
