@@ -18,6 +18,12 @@ pub type Abort =
   | out_of_balance(day: F64, residual: F64)
   | out_of_range(day: F64)  // The numbers overflowed, or stalled the solver.
 
+pub spec fn Abort.day(self) -> F64 {
+  match self {
+    :out_of_balance(day, _) | :out_of_range(day) => day
+  }
+}
+
 pub type Audited {
   pub readonly pools: Pools,
   pub readonly ledger: Ledger,

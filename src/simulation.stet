@@ -22,11 +22,38 @@ pub data Ending { state: Audited, has_lost_population: Bool }
 
 // Calls `observe` with the state just after each event.
 pub fn run<E>(plan: Plan, observe: fn(Event, Audited) fails E) -> Ending {
+  // The plan's own numbers are in force from the first step to the last.
+  claim before balance.audit(_, _, tolerance, _) { tolerance == plan.tolerance }
+  claim before Solver.advance(stepper, _, _) {
+    stepper.accuracy == plan.accuracy and identical(stepper.kinetics, plan.kinetics)
+  }
+
+  // The books are opened once, on the plan's tank, so a drift is never written off.
+  claim Audited.new.calls.size <= 1
+  claim before Audited.new(pools, _) {
+    identical(pools, Pools(plan.kinetics.volume, plan.start_water, plan.start_aob, plan.start_nob))
+  }
+
+  // An event is carried out as it was scheduled, and under its own day.
+  claim before apply(_, _, action, day) {
+    last Schedule.next returned some(event)
+      and identical(action, event.action)
+      and day == to_days(event.at)
+  }
+
+  // The bacteria are given the time from each event to the next.
+  claim before integrate(_, _, start_day, days) {
+    from = event_time(back: 2)
+    start_day == to_days(from) and days == to_days(event_time(back: 1) - from)
+  }
+
   volume = plan.kinetics.volume
   var state =
     Audited(Pools(volume, plan.start_water, plan.start_aob, plan.start_nob), plan.tolerance)
   var stepper = Solver(plan.kinetics, plan.accuracy), now = 0s
   for event in Schedule(report_entries(plan) + plan.entries, plan.duration) {
+    invariant now == event_time(back: 1)
+
     state = integrate(edit stepper, state, to_days(now), to_days(event.at - now))
     now = event.at
     state = apply(plan, state, event.action, to_days(now))
@@ -34,6 +61,17 @@ pub fn run<E>(plan: Plan, observe: fn(Event, Audited) fails E) -> Ending {
   }
 
   Ending { state, has_lost_population: stepper.has_lost_population }
+}
+
+// The time of the schedule's latest event if `back` is 1, or of the one before it if it's 2. Before
+// the first, it's the start.
+spec fn event_time(back: Int) -> Duration {
+  calls = Schedule.next.calls
+  if 1 <= back <= calls.size and calls[calls.size - back].result is some(some(event)) {
+    event.at
+  } else {
+    0s
+  }
 }
 
 // These go first in the schedule, so that a report shows the water before a feeding or a water
@@ -45,13 +83,43 @@ fn report_entries(plan: Plan) -> List<Entry> {
   ]
 }
 
+// Days are floats. For the first million, which is 2,700 years, they round by under a millisecond.
+spec fn is_timed(start_day: F64, days: F64) -> Bool { 0.0 <= start_day <= 1e6 and days <= 1e6 }
+
+const day_rounding = 1e-8
+
 // Lets the bacteria work for `days`, and audits each step. Time is counted from the start of this
 // stretch, so that the short steps after an event aren't lost in rounding late in a run.
 fn integrate(edit stepper: Solver, start: Audited, start_day: F64, days: F64) -> Audited {
+  claim identical(stepper.kinetics, old stepper.kinetics)
+    and stepper.accuracy == old stepper.accuracy
+  claim if succeeds {
+    identical(result.ledger, start.ledger) and result.tolerance == start.tolerance
+  }
+
+  // Every step is audited, just as the solver gave it.
+  claim if succeeds { Audited.after_step.calls.size == Solver.advance.calls.size }
+  claim before Audited.after_step(_, pools, _) {
+    last Solver.advance returned some(progress) and identical(pools, progress.pools)
+  }
+
+  // An abort's day is in this stretch. If it's for the balance, it's where the last step ended.
+  claim if is_timed(start_day, days) and fails abort {
+    start_day <= abort.day() <= start_day + days + day_rounding
+  }
+
+  claim if is_timed(start_day, days) and fails Abort.out_of_balance(day, _) {
+    last Solver.advance(_, _, left) returned some(progress)
+      and (start_day + (days - left) + progress.days - day).abs() <= day_rounding
+  }
+
   var state = start, elapsed = 0.0
   while elapsed < days {
+    invariant 0.0 <= elapsed
+
     left = days - elapsed
     progress = stepper.advance(state.pools, left) else fail Abort.out_of_range(start_day + elapsed)
+    proof step_ends_on_time(start_day, days, elapsed, progress.days)
     elapsed = if progress.days == left { days } else { elapsed + progress.days }
     state = state.after_step(progress.pools, start_day + elapsed)
   }
@@ -59,7 +127,31 @@ fn integrate(edit stepper: Solver, start: Audited, start_day: F64, days: F64) ->
   state
 }
 
+proof fn step_ends_on_time(start_day: F64, days: F64, elapsed: F64, step: F64) {
+  require 0.0 <= elapsed < days, 0.0 < step <= days - elapsed
+
+  spec end = if step == days - elapsed { days } else { elapsed + step }
+  claim if is_timed(start_day, days) {
+    start_day <= start_day + end <= start_day + days + day_rounding
+  }
+
+  claim if is_timed(start_day, days) {
+    (start_day + (days - (days - elapsed)) + step - (start_day + end)).abs() <= day_rounding
+  }
+}
+
 fn apply(plan: Plan, state: Audited, action: Action, day: F64) -> Audited {
+  claim if fails abort { identical(abort.day(), day) }
+  claim if succeeds {
+    match action {
+      :report => identical(result, state)
+      :feed(nitrogen) => state.after_feeding(nitrogen, day) returns fed and identical(result, fed)
+      :change_water(share) => state.after_water_change(
+        share, plan.kinetics.volume, plan.fresh_water, day,
+      ) returns changed and identical(result, changed)
+    }
+  }
+
   match action {
     :report => state
     :feed(nitrogen) => state.after_feeding(nitrogen, day)

@@ -1,3 +1,4 @@
+import ./kinetics { Population }
 import ./samples { amounts, ordinary }
 
 const cycle = Plan {
@@ -99,4 +100,89 @@ test "a drift stops the run at that step, and not at the next report" {
   }
 
   panic("rounding should have exceeded a tolerance of zero")
+}
+
+fn abort_of(plan: Plan) -> Abort? {
+  _ = run(plan, (_, _) => {}) catch abort { return abort }
+  none
+}
+
+// Until it's fed, nothing moves in this tank and nothing is rounded.
+const idle = Plan {
+  ..cycle,
+  kinetics: Kinetics {
+    volume: 1.0,
+    aob: Population { ..ordinary.aob, decay: 0.0 },
+    nob: Population { ..ordinary.nob, decay: 0.0 },
+  },
+  start_water: Water {},
+  start_aob: 0.5,
+  start_nob: 0.25,
+  fresh_water: Water {},
+  report_every: 30 * 24h,
+  tolerance: 0.0,
+}
+
+test "a drift between two events is reported at the end of the step that drifted" {
+  abort = abort_of(Plan { ..idle, entries: [Entry { action: :feed(64.0), at: 10 * 24h }] })
+
+  // This takes the same steps, and keeps its own clock and books.
+  var stepper = Solver(idle.kinetics, idle.accuracy), day = 0.0
+  var pools = Pools(1.0, Water {}, 0.5, 0.25)
+  while day < 10.0 {
+    day += (stepper.advance(pools, 10.0 - day) else panic("it's idle")).days
+  }
+
+  pools.ammonia = 64.0
+  while amounts(pools).sum() == 64.75 {
+    progress = stepper.advance(pools, 30.0 - day) else panic("the numbers are small")
+    pools = progress.pools
+    day += progress.days
+  }
+
+  expect 10.0 < day < 30.0
+  expect abort is some(:out_of_balance(when, residual))
+    and when.is_near(day, 1e-12)
+    and residual == amounts(pools).sum() - 64.75
+}
+
+// The bacteria grow as e^(1000 t), and their growth per day overflows after 0.7 days.
+test "an overflow between two events is reported when it happens" {
+  aob = Population { max_growth: 1000.0, half_saturation: 1.0, yield: 0.5 }
+  plan = Plan {
+    ..idle,
+    kinetics: Kinetics { ..idle.kinetics, aob },
+    start_nob: 0.0,
+    entries: [Entry { action: :feed(1e307), at: 10 * 24h }],
+    tolerance: 1e300,
+    accuracy: 1e-4,
+  }
+
+  expect abort_of(plan) is some(:out_of_range(day)) and day.is_near(10.7, 0.01)
+}
+
+test "an event that aborts is reported at its own time" {
+  action = each(Action.feed(1e308), Action.change_water(1.0))
+  plan = Plan {
+    ..idle,
+    start_aob: 8e307,
+    fresh_water: Water { nitrite: 1e308 },
+    entries: [Entry { action, at: 36h }],
+  }
+
+  expect abort_of(plan) == :out_of_range(1.5)
+}
+
+// Floats near 2^53 are 2 apart, so this tank's residual is exactly 2 after its second feeding.
+test "a run stops for more than the plan's tolerance, and not for less" {
+  plan = Plan {
+    ..idle,
+    start_water: Water { nitrate: 9007199254740992.0 },
+    start_aob: 0.0,
+    start_nob: 0.0,
+    entries: [Entry { action: :feed(1.0), at: 6h, period: 24h, until: 30h }],
+  }
+
+  expect abort_of(Plan { ..plan, tolerance: 1.999 }) == :out_of_balance(1.25, 2.0)
+  expect abort_of(Plan { ..plan, tolerance: 2.0 }) is none
 }
