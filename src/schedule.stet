@@ -19,10 +19,40 @@ data Pending { entry: Entry, rank: Size }
 
 fn is_sooner(a: Pending, b: Pending) -> Bool { (a.entry.at, a.rank) < (b.entry.at, b.rank) }
 
-pub type Schedule { pending: Heap<Pending>, end: Time }
+// Whether an entry asks for `action` at `time`, if the run lasts that long.
+pub spec fn is_due(entry: Entry, action: Action, time: Duration) -> Bool {
+  identical(entry.action, action) and (time == entry.at or is_repeat(entry, time))
+}
+
+spec fn is_repeat(entry: Entry, time: Duration) -> Bool {
+  entry.period is some(period)
+    and entry.at < time <= (entry.until else time)
+    and (time.micros() - entry.at.micros()) % period.micros() == 0
+}
+
+pub type Schedule { pending: Heap<Pending>, pub readonly end: Time }
+  claim is_heap(@pending.items(), is_sooner)
+  claim every item in @pending.items() { item.entry.at <= @end }
+
+// How many more times `action` will happen at `time`.
+pub spec fn Schedule.owed(self, action: Action, time: Duration) -> Int {
+  if time > @end {
+    0
+  } else {
+    @pending.items().count(item => is_due(item.entry, action, time))
+  }
+}
 
 // Events after `end` never happen.
 pub fn Schedule.new(entries: [Entry], end: Time) -> Schedule {
+  claim result.end == end
+  claim every action: Action {
+    every time: Time {
+      result.owed(action, time)
+        == if time > end { 0 } else { entries.count(entry => is_due(entry, action, time)) }
+    }
+  }
+
   var pending = Heap<Pending>()
   for rank, entry in entries {
     if entry.at <= end { pending.push(Pending { entry, rank }, is_sooner) }
@@ -33,9 +63,27 @@ pub fn Schedule.new(entries: [Entry], end: Time) -> Schedule {
 
 pub Schedule is Iterator {
   fn next(edit self) -> Event? {
+    claim @end == old @end
+
+    // It gives one event that's owed, and owes every other as before.
+    claim every action: Action {
+      every time: Time {
+        is_given = result is some(event) and identical(event.action, action) and event.at == time
+        (old self).owed(action, time) == @owed(action, time) + if is_given { 1 } else { 0 }
+      }
+    }
+
+    // It passes over nothing, and only stops when nothing is owed.
+    claim every action: Action {
+      every time: Time {
+        if (old self).owed(action, time) > 0 { result is some(event) and event.at <= time }
+      }
+    }
+
     Pending { entry, rank } = try @pending.pop(is_sooner)
     last = min(entry.until else @end, @end)
     if entry.period is some(period) and period <= last - entry.at {
+      proof later_repeats_remain(entry, period, last)
       @pending.push(Pending { entry: Entry { ..entry, at: entry.at + period }, rank }, is_sooner)
     }
 
@@ -43,4 +91,18 @@ pub Schedule is Iterator {
   }
 }
 
-pub fn to_days(time: Duration) -> F64 { F64(time.micros()) / F64(24h.micros()) }
+// An entry that's moved on by one period is due at all of its old times but the first.
+proof fn later_repeats_remain(entry: Entry, period: Period, last: Time) {
+  require entry.period == period, period <= last - entry.at, last <= (entry.until else last)
+
+  spec later = Entry { ..entry, at: entry.at + period }
+  claim every time: Time {
+    is_repeat(entry, time) == (time == later.at or is_repeat(later, time))
+  }
+}
+
+pub fn to_days(time: Duration) -> F64 {
+  claim identical(result, F64(time.micros()) / 86_400_000_000.0)
+
+  F64(time.micros()) / F64(24h.micros())
+}

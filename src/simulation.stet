@@ -34,6 +34,16 @@ pub fn run<E>(plan: Plan, observe: fn(Event, Audited) fails E) -> Ending {
     identical(pools, Pools(plan.kinetics.volume, plan.start_water, plan.start_aob, plan.start_nob))
   }
 
+  // The schedule is the plan's, and is followed to its end.
+  claim Schedule.new.calls.size <= 1
+  claim before Schedule.new(entries, end) {
+    end == plan.duration and identical(entries, report_entries(plan) + plan.entries)
+  }
+
+  claim if succeeds {
+    last Schedule.next returned none and apply.calls.size == Schedule.next.calls.size - 1
+  }
+
   // An event is carried out as it was scheduled, and under its own day.
   claim before apply(_, _, action, day) {
     last Schedule.next returned some(event)
@@ -44,7 +54,16 @@ pub fn run<E>(plan: Plan, observe: fn(Event, Audited) fails E) -> Ending {
   // The bacteria are given the time from each event to the next.
   claim before integrate(_, _, start_day, days) {
     from = event_time(back: 2)
-    start_day == to_days(from) and days == to_days(event_time(back: 1) - from)
+    identical(start_day, to_days(from)) and identical(days, to_days(event_time(back: 1) - from))
+  }
+
+  // No state is dropped: each stretch and each event starts from the one before.
+  claim before apply(used, state, _, _) {
+    identical(used, plan) and last integrate returned grown and identical(state, grown)
+  }
+
+  claim before integrate(_, state, _, _) {
+    if apply called { last apply returned applied and identical(state, applied) }
   }
 
   volume = plan.kinetics.volume
@@ -53,7 +72,10 @@ pub fn run<E>(plan: Plan, observe: fn(Event, Audited) fails E) -> Ending {
   var stepper = Solver(plan.kinetics, plan.accuracy), now = 0s
   for event in Schedule(report_entries(plan) + plan.entries, plan.duration) {
     invariant now == event_time(back: 1)
+    invariant if apply called { last apply returned applied and identical(state, applied) }
 
+    prove now == event_time(back: 2)
+    prove event.at == event_time(back: 1)
     state = integrate(edit stepper, state, to_days(now), to_days(event.at - now))
     now = event.at
     state = apply(plan, state, event.action, to_days(now))
@@ -77,6 +99,8 @@ spec fn event_time(back: Int) -> Duration {
 // These go first in the schedule, so that a report shows the water before a feeding or a water
 // change at the same moment. The run's end always has one.
 fn report_entries(plan: Plan) -> List<Entry> {
+  claim every entry in result { entry.action is :report }
+
   [
     Entry { action: :report, at: 0s, period: plan.report_every, until: plan.duration - 1us },
     Entry { action: :report, at: plan.duration },
