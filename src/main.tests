@@ -1,5 +1,6 @@
 // These tests run the real main on a simulated machine.
 import server/scenarios { CommandResult, run_command, start_command }
+import ./plain_model { MildPlan }
 import ./samples { plan_with }
 
 // It has no bacteria, so its numbers can be worked out by hand.
@@ -51,6 +52,51 @@ test "prints CSV with events, from standard input" with scenarios {
 
   with_tool(() => {
     expect run_command("- --csv --events", input: sterile) == CommandResult { stdout: expected }
+  })
+}
+
+// The numbers in a line of CSV, and its event.
+fn read_row(line: Str) -> (List<F64>, Text) {
+  (cells, some(note)) = line.cut_last(',') else panic("a row has commas")
+  (cells.split(',').map(cell => cell.to_float() else panic("a cell is a number")), note)
+}
+
+test "every row agrees with a plain model of the aquarium" (plan: MildPlan) with scenarios {
+  expected = plan.rows()
+  with_tool(() => {
+    outcome = run_command("- --csv --events", input: plan.file())
+    expect outcome.exit_code == 0 and outcome.stderr == ""
+    rows = outcome.stdout.lines()[1..].map(read_row)
+    expect rows.size == expected.size
+    for i, (numbers, note) in rows {
+      expect numbers[0] == F64(expected[i].hour) / 24.0 and note == expected[i].note
+      for column, level in expected[i].levels {
+        expect numbers[1 + column].is_near(level, 1e-6 * (level + 0.001))
+      }
+    }
+  })
+}
+
+// The tank has one population and no decay, so Monod's equation gives the exact time at which
+// half of its ammonia is left.
+test "the error follows the plan's accuracy" with scenarios {
+  accuracy = each(1e-3, 1e-6, 1e-9)
+  lag = 100.0 * 0.02 / (0.01 + 0.02 * 200.0)
+  days = ((1.0 + lag) * F64.ln(2.01 / 0.01) - lag * F64.ln(0.5)) / 0.8
+  plan = plan_with([
+    "accuracy = {accuracy}",
+    "start.ammonia = 2",
+    "start.aob = 0.01",
+    "duration = {days}d",
+    "report_every = 1y",
+  ])
+
+  with_tool(() => {
+    (numbers, _) = read_row(run_command("- --csv", input: plan).stdout.lines()[2])
+    error = (numbers[1] - 1.0).abs()
+
+    // The lower bound shows that a coarse setting isn't ignored, since it's there to save steps.
+    expect accuracy / 10.0 < error < accuracy * 50.0
   })
 }
 

@@ -1,0 +1,152 @@
+// A slow, plain aquarium, written from README.md. It shares no code with the program, and mustn't.
+//
+// It works in concentrations, looks at every entry once an hour, and takes the classic Runge-Kutta
+// method's steps in between. So its plans are kept mild enough for steps of a minute.
+type Quarters = Int where 0 <= it <= 4
+type SomeQuarters = Int where 1 <= it <= 3
+type Hour = Int where 0 <= it <= 30
+type Hours = Int where 1 <= it <= 24
+
+// A chore's amount is in quarters: of 40 mg for a feeding, and of the water for a change.
+type Kind = feed | change
+data Chore { kind: Kind, amount: Quarters, at: Hour, period: Hours?, lasts: Hour? }
+type Chores = List<Chore> where it.size <= 5
+
+data Bacteria {
+  seed: SomeQuarters,
+  max_growth: SomeQuarters,
+  half_saturation: SomeQuarters,
+  yield: SomeQuarters,
+  decay: Quarters,
+}
+
+pub data MildPlan {
+  volume: SomeQuarters,
+  start: [Quarters; 3],
+  fresh: [Quarters; 3],
+  aob: Bacteria,
+  nob: Bacteria,
+  chores: Chores,
+  duration: Hours,
+  report_every: Hours,
+}
+
+fn part(quarters: Int, whole: F64) -> F64 { F64(quarters) / 4.0 * whole }
+
+fn MildPlan.liters(self) -> F64 { part(@volume, 200.0) }
+
+fn Bacteria.settings(self, name: Str) -> Text {
+  """
+    start.{name} = {part(@seed, 20.0)}
+    {name}.max_growth = {part(@max_growth, 4.0)}
+    {name}.half_saturation = {part(@half_saturation, 2.0)}
+    {name}.yield = {part(@yield, 0.5)}
+    {name}.decay = {part(@decay, 1.0)}
+
+    """
+}
+
+fn Chore.words(self) -> Text {
+  match @kind {
+    :feed => "feed {@amount * 10}"
+    :change => "change {@amount * 25}%"
+  }
+}
+
+// The plan as a user would write it.
+pub fn MildPlan.file(self) -> Text {
+  var text = "volume = {@liters()}\ntolerance = 1e-9\naccuracy = 1e-9\n"
+  text += "duration = {@duration}h\nreport_every = {@report_every}h\n"
+  text += @aob.settings("aob") + @nob.settings("nob")
+  for i, form in ["ammonia", "nitrite", "nitrate"] {
+    text += "start.{form} = {@start[i]}\nfresh.{form} = {@fresh[i]}\n"
+  }
+
+  for chore in @chores {
+    text += "{chore.words()} at {chore.at}h"
+    if chore.period is some(hours) {
+      text += " every {hours}h"
+      if chore.lasts is some(lasts) { text += " until {chore.at + lasts}h" }
+    }
+
+    text += "\n"
+  }
+
+  text
+}
+
+// Ammonia, nitrite and nitrate in mg/L, and then AOB and NOB in mg.
+type Levels = [F64; 5]
+
+// The milligrams per day that a population grows, eats and loses.
+fn Bacteria.rates(self, food: F64, mass: F64) -> (F64, F64, F64) {
+  growth = part(@max_growth, 4.0) * mass * food / (part(@half_saturation, 2.0) + food)
+  (growth, growth / part(@yield, 0.5), part(@decay, 1.0) * mass)
+}
+
+fn MildPlan.slopes(self, levels: Levels) -> Levels {
+  (aob_growth, aob_eaten, aob_dead) = @aob.rates(levels[0], levels[3])
+  (nob_growth, nob_eaten, nob_dead) = @nob.rates(levels[1], levels[4])
+  [
+    (aob_dead + nob_dead - aob_eaten) / @liters(),
+    (aob_eaten - aob_growth - nob_eaten) / @liters(),
+    (nob_eaten - nob_growth) / @liters(),
+    aob_growth - aob_dead,
+    nob_growth - nob_dead,
+  ]
+}
+
+fn moved(levels: Levels, slopes: Levels, days: F64) -> Levels {
+  var end = levels
+  for i in 0..5 { end[i] += days * slopes[i] }
+  end
+}
+
+fn MildPlan.after_a_minute(self, levels: Levels) -> Levels {
+  days = 1.0 / 1440.0
+  a = @slopes(levels)
+  b = @slopes(moved(levels, a, days / 2.0))
+  c = @slopes(moved(levels, b, days / 2.0))
+  d = @slopes(moved(levels, c, days))
+  var end = levels
+  for i in 0..5 {
+    end[i] += days * (a[i] + 2.0 * b[i] + 2.0 * c[i] + d[i]) / 6.0
+  }
+
+  end
+}
+
+fn Chore.is_due(self, hour: Int) -> Bool {
+  since = hour - @at
+  since == 0 or (@period is some(hours) and 0 < since <= (@lasts else since) and since % hours == 0)
+}
+
+pub data Row { hour: Int, levels: Levels, note: Text }
+
+// The rows that the plan should print, with its events.
+pub fn MildPlan.rows(self) -> List<Row> {
+  var levels = [
+    F64(@start[0]),
+    F64(@start[1]),
+    F64(@start[2]),
+    part(@aob.seed, 20.0),
+    part(@nob.seed, 20.0),
+  ]
+
+  var rows = List<Row>()
+  for hour in 0..=@duration {
+    if hour % @report_every == 0 or hour == @duration { rows.push(Row { hour, levels, note: "" }) }
+    for chore in @chores.filter(listed => listed.is_due(hour)) {
+      match chore.kind {
+        :feed => levels[0] += part(chore.amount, 40.0) / @liters()
+        :change => for i in 0..3 { levels[i] += part(chore.amount, F64(@fresh[i]) - levels[i]) }
+      }
+
+      rows.push(Row { hour, levels, note: chore.words() })
+    }
+
+    for _ in 0..60 { levels = @after_a_minute(levels) }
+  }
+
+  rows
+}
