@@ -25,7 +25,8 @@
 - An entry at the very end still happens, and counts in the closing balance. Later ones never happen,
   and aren't a mistake, so a run can be shortened without editing its schedule.
 - Times are rounded down to the microsecond. `m` is minutes, and `y` is 365 days.
-- An unknown or repeated setting is a mistake. Only the first mistake is reported.
+- An unknown or repeated setting is a mistake. Only the first mistake in the file is reported, and a
+  missing setting only if there's no other.
 - A run that aborts keeps the rows that it has printed, and has no closing balance. Nor has CSV.
 - Concentrations below 0.001 mg/L are held to `accuracy` times that level, and not times their own.
 - If a population falls below 1e-290 mg, floats can't say whether or when it regrows. The run goes

@@ -11,14 +11,6 @@ pub data Mistake { line: Int?, message: Text }
 
 const default_accuracy: Accuracy = 1e-6
 
-const setting_names: List<Text> = [
-  "volume", "duration", "report_every", "tolerance", "accuracy",
-  "start.ammonia", "start.nitrite", "start.nitrate", "start.aob", "start.nob",
-  "fresh.ammonia", "fresh.nitrite", "fresh.nitrate",
-  "aob.max_growth", "aob.half_saturation", "aob.yield", "aob.decay",
-  "nob.max_growth", "nob.half_saturation", "nob.yield", "nob.decay",
-]
-
 pub fn parse(text: Str) -> Plan {
   var settings = Settings { by_name: Map() }, entries = List<Entry>()
   for index, whole_line in text.trim_prefix("\u{feff}").lines() {
@@ -85,14 +77,11 @@ type Settings { by_name: Map<Text, Value> }
 
 fn Settings.add(edit self, take value: Value) {
   name = value.name
-  if not setting_names.has(name) {
-    fail Mistake { line: value.line, message: "there's no setting called \"{name}\"" }
-  }
-
   if @by_name.get(name) is some(earlier) {
     fail Mistake { line: value.line, message: "{name} was already set on line {earlier.line}" }
   }
 
+  value.check_setting()
   @by_name[name] = value
 }
 
@@ -126,6 +115,21 @@ data Value { line: Int, name: Text, text: Text }
 
 fn Value.should_be(self, expected: Str) -> Mistake {
   Mistake { line: @line, message: "{@name} should be {expected}, but is \"{@text}\"" }
+}
+
+// Each setting is checked as its line is read, so that the first mistake in the file is reported.
+fn Value.check_setting(self) {
+  match @name {
+    "volume" | "aob.half_saturation" | "nob.half_saturation" => _ = @positive()
+    "duration" | "report_every" => _ = @period()
+    "accuracy" => _ = @accuracy()
+    "aob.yield" | "nob.yield" => _ = @yield()
+    "tolerance" | "start.aob" | "start.nob" => _ = @non_negative()
+    "start.ammonia" | "start.nitrite" | "start.nitrate" => _ = @non_negative()
+    "fresh.ammonia" | "fresh.nitrite" | "fresh.nitrate" => _ = @non_negative()
+    "aob.max_growth" | "nob.max_growth" | "aob.decay" | "nob.decay" => _ = @non_negative()
+    else => fail Mistake { line: @line, message: "there's no setting called \"{@name}\"" }
+  }
 }
 
 // The sign is refused by its spelling, so that -0 doesn't get in and print as a negative amount.

@@ -94,6 +94,16 @@ test "a mistake is reported with its line" {
   expect mistake_in(text) == Mistake { line: text.count("\n"), message }
 }
 
+test "of several mistakes, the first in the file is reported" {
+  bad_lines = ["accuracy = 1", "fresh.nitrite = x", "nob.decay = -1", "volme = 1", "dose 1"]
+  first = each(bad_lines[..])
+  second = each(bad_lines[..])
+  expect mistake_in("{first}\n{second}\n{least_plan}")?.line == 1
+
+  // A setting that's missing isn't known to be until the end.
+  expect mistake_in(first)?.line == 1
+}
+
 test "a damaged plan is read or refused, without a panic" (position: u16, new_byte: u8?) {
   var damaged = copy full_plan.bytes
   index = Int(position) % damaged.size
