@@ -27,6 +27,8 @@
 - Times are rounded down to the microsecond. `m` is minutes, and `y` is 365 days.
 - An unknown or repeated setting is a mistake. Only the first mistake in the file is reported, and a
   missing setting only if there's no other.
+- An amount or a rate that isn't 0, but would round to it, such as 1e-400, is a mistake.
+- Lines end in LF or CR LF. A carriage return in the middle of one is a mistake.
 - A run that aborts keeps the rows that it has printed, and has no closing balance. Nor has CSV.
 - Concentrations below 0.001 mg/L are held to `accuracy` times that level, and not times their own.
 - If a population falls below 1e-290 mg, floats can't say whether or when it regrows. The run goes

@@ -15,6 +15,12 @@ pub fn parse(text: Str) -> Plan {
   var settings = Settings { by_name: Map() }, entries = List<Entry>()
   for index, whole_line in text.trim_prefix("\u{feff}").lines() {
     line = index + 1
+
+    // An editor may show what follows one as a line of its own, though it's part of a comment.
+    if whole_line.trim().has('\r') {
+      fail Mistake { line, message: "this line has a carriage return in the middle" }
+    }
+
     (content, _) = whole_line.cut('#')
     if content.cut('=') is (name, some(value)) {
       settings.add(Value { line, name: name.trim(), text: value.trim() })
@@ -137,8 +143,19 @@ fn unsigned(text: Str) -> F64? {
   if text.starts_with("-") { none } else { text.to_float() }
 }
 
+// 1e-400 rounds to zero too, but a population that small would grow, and one of zero never does.
+fn is_spelled_zero(number: Str) -> Bool {
+  lower = number.lower_ascii()
+  (digits, _) = lower.cut('e')
+  not digits.bytes.any(byte => byte is '1'..='9')
+}
+
 fn Value.non_negative(self) -> NonNegative {
-  if unsigned(@text) is some(x) and NonNegative.of(x) is some(number) { return number }
+  if unsigned(@text) is some(x) and NonNegative.of(x) is some(number) {
+    if number > 0.0 or is_spelled_zero(@text) { return number }
+    fail Mistake { line: @line, message: "{@name} is too small to tell from 0, at \"{@text}\"" }
+  }
+
   fail @should_be("a number that's 0 or more")
 }
 

@@ -87,6 +87,8 @@ test "a mistake is reported with its line" {
       "feed 1 at 1d every 0d",
       "every should be a length of time above 0, such as 12h or 1.5d, but is \"0d\"",
     ),
+    ("start.aob = 1e-400", "start.aob is too small to tell from 0, at \"1e-400\""),
+    ("# Mondays\rfeed 1 at 1d", "this line has a carriage return in the middle"),
     ("feed 1 at 2d every 1d until 1d", "until is earlier than at"),
   )
 
@@ -102,6 +104,11 @@ test "of several mistakes, the first in the file is reported" {
 
   // A setting that's missing isn't known to be until the end.
   expect mistake_in(first)?.line == 1
+}
+
+test "zero can be spelled in any way, and the smallest float isn't zero" {
+  (text, mg) = each(("0.000", 0.0), ("0e-400", 0.0), ("0E5", 0.0), ("5e-324", 5e-324))
+  expect parse(plan_with(["start.aob = {text}"])).start_aob == mg
 }
 
 test "a damaged plan is read or refused, without a panic" (position: u16, new_byte: u8?) {
