@@ -89,11 +89,55 @@ test "a mistake is reported with its line" {
     ),
     ("start.aob = 1e-400", "start.aob is too small to tell from 0, at \"1e-400\""),
     ("# Mondays\rfeed 1 at 1d", "this line has a carriage return in the middle"),
+    ("change -0% at 1d", "change should be from 0% to 100%, but is \"-0%\""),
     ("feed 1 at 2d every 1d until 1d", "until is earlier than at"),
   )
 
   text = plan_with([line])
   expect mistake_in(text) == Mistake { line: text.count("\n"), message }
+}
+
+test "an entry with a wrong, missing or extra word is refused" {
+  var words = "feed 1 at 1d every 1d until 2d".words().list()
+  position = each(0..8)
+  match each("wrong", "missing", "extra") {
+    "wrong" => words[position] = "x"
+    "missing" => _ = words.remove(position)
+    else => words.insert(position + 1, "x")
+  }
+
+  expect mistake_in("{words.join(" ")}\n{least_plan}")?.line == 1
+}
+
+test "the ends of each range are accepted" {
+  line = each(
+    "tolerance = 0",
+    "aob.max_growth = 0",
+    "nob.decay = 0",
+    "accuracy = 1e-10",
+    "accuracy = 0.01",
+    "duration = 1us",
+    "feed 0 at 0d",
+    "change 0% at 1d",
+    "change 100% at 1d every 1d until 1d",
+    "feed 1 at 1000y",
+  )
+
+  expect mistake_in(plan_with([line])) is none
+}
+
+test "every setting refuses a negative number" {
+  settings = full_plan.lines().filter(line => line.has('='))
+  expect settings.size == 21
+  (name, _) = settings[each(0..21)].cut('=')
+  expect mistake_in("{name}= -1\n") is some(mistake)
+    and mistake.line == 1
+    and mistake.message.starts_with("{name.trim()} should be ")
+}
+
+test "times are rounded down to the microsecond" {
+  (text, at) = each(("1.9us", 1us), ("90m", 1.5h), ("1y", 8760h))
+  expect parse(plan_with(["feed 1 at {text}"])).entries[0].at == at
 }
 
 test "of several mistakes, the first in the file is reported" {
