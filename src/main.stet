@@ -11,6 +11,13 @@ import ./plan_file
 import ./report { Style }
 import ./simulation { Plan }
 
+// The plan that's run is the one that was read, and every row is from that run's books.
+claim before simulation.run(used, _) {
+  last plan_file.parse returned parsed and identical(used, parsed)
+}
+
+claim never uses balance.Audited.new except [simulation.run]
+
 // Simulates ammonia, nitrite and bacteria in a new aquarium.
 data Options {
   // the starting levels, rate constants and schedule, or - for standard input
@@ -84,6 +91,9 @@ fn exit_for(abort: Abort) -> Exit {
 }
 
 fn main() -> u8 {
+  // A run that aborts is never passed off as a success.
+  claim if result == 0 { simulation.run never failed }
+
   options = cli.read<Options>("nitrify") catch e { return cli.report(e) }
   run(options) catch failure {
     return io.report(failure.exit.code, "nitrify: {system.unquoted_line(failure.message)}")

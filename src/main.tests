@@ -55,6 +55,24 @@ test "prints CSV with events, from standard input" with scenarios {
   })
 }
 
+test "the table shows events too, and one at the very end counts in the balance" with scenarios {
+  plan = plan_with(["feed 50 at 2d", "feed 7 at 2d1us"])
+  with_tool(() => {
+    lines = run_command("- --events", input: plan).stdout.lines()
+    expect lines[5].words().list().join(" ")
+      == "2.0000 0.5000 0.0000 0.0000 0.0000 0.0000 0 feed 50"
+    expect lines[6] == ""
+    expect lines.has("  + food             50.0000")
+  })
+}
+
+test "a trace is kept and printed, and not flushed to zero" with scenarios {
+  plan = plan_with(["volume = 1", "start.nitrite = 1e-200", "feed 1e-300 at 1d"])
+  with_tool(() => {
+    expect run_command("- --csv", input: plan).stdout.ends_with("\n2,1e-300,1e-200,0,0,0,0,\n")
+  })
+}
+
 // The numbers in a line of CSV, and its event.
 fn read_row(line: Str) -> (List<F64>, Text) {
   (cells, some(note)) = line.cut_last(',') else panic("a row has commas")
@@ -118,6 +136,15 @@ test "a drift past the tolerance aborts with the time and the residual" with sce
   })
 }
 
+test "a table that aborts keeps its rows, and has no closing balance" with scenarios {
+  with_tool(() => {
+    outcome = run_command("-", input: plan_with(["feed 1e308 at 36h", "feed 1e308 at 36h"]))
+    expect outcome.exit_code == 4
+    expect outcome.stdout.lines()[2..].map(line => line.trim().cut(' ').0).join(" ")
+      == "0.0000 1.0000"
+  })
+}
+
 test "numbers that overflow abort the run" with scenarios {
   with_tool(() => {
     outcome = run_command("-", input: plan_with(["feed 1e308 at 0d every 12h"]))
@@ -128,9 +155,11 @@ test "numbers that overflow abort the run" with scenarios {
 }
 
 test "a population that starves beyond the range of a float gets a warning" with scenarios {
-  plan = plan_with(["start.nob = 1", "nob.decay = 1000"])
+  name = each("aob", "nob")
+  plan = plan_with(["start.{name} = 1", "{name}.decay = 1000"])
+  command = each("-", "- --csv")
   with_tool(() => {
-    outcome = run_command("-", input: plan)
+    outcome = run_command(command, input: plan)
     expect outcome.exit_code == 0
     expect outcome.stderr
       == "nitrify: warning: a population fell below 1e-290 mg, so whether and when it regrows is unreliable\n"

@@ -14,6 +14,20 @@ test "a row has concentrations for the water, and masses for the bacteria" {
   expect sample_row(:csv, :change_water(0.07)) == "1.5,2,0.5,0.0975,2,0.5,-0.25,change 7%\n"
 }
 
+test "the closing balance counts the bacteria, and shows the residual" {
+  state = Audited(half_cycled, 1.0).after_step(Pools { ..half_cycled, nitrate: 9.75 }, 1.0)
+  expect summary(state).ends_with("  at the end        262.2500\n  residual          -2.5e-01\n")
+}
+
+test "CSV has every digit" (bits: u64) {
+  for x in [0.1 + 0.2, 5e-324, F64.max_value(), F64.from_bits(bits).abs()] {
+    if x.is_finite() {
+      expect number(:csv, x).to_float() == x
+      expect residual(:csv, -x).to_float() == -x
+    }
+  }
+}
+
 test "a trace doesn't print as zero" {
   expect number(:aligned, 0.0) == "0.0000"
   expect number(:aligned, 1.25e-7) == "1.250e-07"

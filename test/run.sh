@@ -61,3 +61,11 @@ code=0
 plan 30d 1 0.8 | sed 's/^tolerance.*/tolerance = 1e-20/' | "$PROGRAM" - > out 2> err || code=$?
 [ "$code" = 1 ]
 grep -q '^nitrify: aborted at day [0-9].* residual of -\{0,1\}[0-9].* mg' err
+
+if [ -w /dev/full ]; then
+  echo "output that's lost exits with 3"
+  code=0
+  plan 30d 1 0.8 | "$PROGRAM" - > /dev/full 2> err || code=$?
+  [ "$code" = 3 ]
+  grep -q '^nitrify: the output is incomplete' err
+fi
