@@ -28,6 +28,11 @@ pub fn run<E>(plan: Plan, observe: fn(Event, Audited) fails E) -> Ending {
     stepper.accuracy == plan.accuracy and identical(stepper.kinetics, plan.kinetics)
   }
 
+  // A failed audit ends the run there.
+  claim if succeeds { balance.audit never failed }
+  claim before Solver.advance(_, _, _) { balance.audit never failed }
+  claim before balance.audit(_, _, _, _) { balance.audit never failed }
+
   // The books are opened once, on the plan's tank, so a drift is never written off.
   claim Audited.new.calls.size <= 1
   claim before Audited.new(pools, _) {
@@ -71,6 +76,8 @@ pub fn run<E>(plan: Plan, observe: fn(Event, Audited) fails E) -> Ending {
     Audited(Pools(volume, plan.start_water, plan.start_aob, plan.start_nob), plan.tolerance)
   var stepper = Solver(plan.kinetics, plan.accuracy), now = 0s
   for event in Schedule(report_entries(plan) + plan.entries, plan.duration) {
+    invariant balance.audit never failed
+    invariant apply.calls.size == Schedule.next.calls.size
     invariant now == event_time(back: 1)
     invariant if apply called { last apply returned applied and identical(state, applied) }
 
@@ -121,7 +128,9 @@ fn integrate(edit stepper: Solver, start: Audited, start_day: F64, days: F64) ->
     identical(result.ledger, start.ledger) and result.tolerance == start.tolerance
   }
 
-  // Every step is audited, just as the solver gave it.
+  // Every step is audited, just as the solver gave it, and none follows one that failed.
+  claim if succeeds { balance.audit never failed }
+  claim before Solver.advance(_, _, _) { balance.audit never failed }
   claim if succeeds { Audited.after_step.calls.size == Solver.advance.calls.size }
   claim before Audited.after_step(_, pools, _) {
     last Solver.advance returned some(progress) and identical(pools, progress.pools)
@@ -140,6 +149,7 @@ fn integrate(edit stepper: Solver, start: Audited, start_day: F64, days: F64) ->
   var state = start, elapsed = 0.0
   while elapsed < days {
     invariant 0.0 <= elapsed
+    invariant balance.audit never failed
 
     left = days - elapsed
     progress = stepper.advance(state.pools, left) else fail Abort.out_of_range(start_day + elapsed)
