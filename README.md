@@ -65,18 +65,35 @@ step (MPRK43) is taken, which can't. Both conserve nitrogen, and nothing is clip
 
 ## What's proved, checked and tested
 
-**Proved,** for every plan, and with floating-point rounding:
+**Proved,** for every plan once it's been read, and with floating-point rounding:
 - No concentration or mass that's kept or printed is negative. Patankar steps, feedings and water
-  changes can't produce one, and a Rosenbrock step that has one is never used.
-- The audit passes exactly when the residual against the ledger is within the tolerance, and an
-  abort for the balance carries that residual. No row is printed from a state that hasn't passed.
+  changes can't produce one, and a Rosenbrock step that has one is never used. A method's answer is
+  kept just as it was given, so nothing is clipped afterward.
+- The ledger opens once, on the plan's tank. A feeding adds its nitrogen. A water change subtracts
+  its share of what's dissolved, and adds the fresh water's ammonia, nitrite and nitrate. A step
+  leaves the ledger alone.
+- Every step, feeding and water change is audited, and passes exactly when the residual against the
+  ledger is within the plan's tolerance. No row is printed from a state that hasn't passed. A failed
+  audit ends the run, and the exit code isn't 0.
+- An abort for the balance carries the residual, and the day of the event or of the step's end. A
+  step's day is proved to within a millisecond, for the first 2,700 years.
+- A feeding or a water change can't abort a run that has 1e-7 mg of its tolerance to spare. This is
+  proved for up to 1 kg in each pool or feeding, 5 kg in the ledger, 10,000 liters, and 100 mg/L of
+  each form in the fresh water.
+- In a run that finishes, each feeding and water change happens exactly once for each time that the
+  plan gives up to its end, and they happen in order of time.
+- Each step is given the plan's rate constants, and its *estimated* error in all five amounts meets
+  the plan's `accuracy`.
 
-**Checked at run time:** the balance itself, after every step, feeding and water change.
+**Checked at run time:** the balance itself. Nothing proves that a step conserves nitrogen, or that
+a run finishes.
 
 **Only tested:**
-- That the ledger records the right amounts, against books that the tests keep for themselves.
-- That steps conserve nitrogen, so that nothing can have been clipped, on generated tanks whose
+- That the methods conserve nitrogen, and so clip nothing inside a step, on generated tanks whose
   rates differ by up to 18 powers of ten.
-- Accuracy, against Monod's exact solution and a plain explicit solver, and that stiff tanks take
-  long steps.
-- The schedule, the reading of plans, and the text and exit codes of the output.
+- That the methods solve the equations above for the whole time between events, and that the true
+  error follows `accuracy`. They're compared with Monod's exact solution and a plain explicit
+  solver, and whole runs of mild plans with a [plain model](src/plain_model.tests). Stiff tanks are
+  also tested to take long steps.
+- How a water change mixes each form, the order of events at the same moment, and when rows are due.
+- The reading of plans, the text of rows, warnings and aborts, and which exit code a failure gets.
