@@ -118,6 +118,56 @@ test "the error follows the plan's accuracy" with scenarios {
   })
 }
 
+// The numbers in the last row that a plan prints.
+fn last_row(plan: Str) -> List<F64> {
+  lines = run_command("- --csv", input: plan).stdout.lines()
+  read_row(lines[lines.size - 1]).0
+}
+
+// The expected level is from a separate solver, Radau IIA in extended precision.
+test "nitrite that's made faster than the NOB can eat it shows as a spike" with scenarios {
+  plan = plan_with([
+    "volume = 90",
+    "duration = 23d",
+    "accuracy = 1e-4",
+    "start.nitrite = 0.7",
+    "start.nitrate = 1",
+    "start.aob = 10",
+    "start.nob = 10",
+    "aob.max_growth = 0.2",
+    "aob.half_saturation = 5e-7",
+    "aob.yield = 0.009",
+    "aob.decay = 0.01",
+    "nob.max_growth = 0.2",
+    "nob.half_saturation = 2e-9",
+    "nob.yield = 0.3",
+    "nob.decay = 0.01",
+    "change 25% at 14.5d",
+    "change 100% at 18d",
+    "feed 200 at 18.5d",
+  ])
+
+  with_tool(() => { expect last_row(plan)[2].is_near(0.8457, 0.005) })
+}
+
+// There's far more nitrite than they can use from the first instant, so they grow as e^(0.6 t).
+// With 9e-9, RODAS3's two answers for the first step are the same, though both are wrong.
+test "a few NOB in a flood of nitrite grow at their maximum rate, and no faster" with scenarios {
+  (seed, half_saturation, accuracy) = each((0.01, 1e-12, 1e-6), (1e-5, 9e-9, 1e-3))
+  plan = plan_with([
+    "duration = 1d",
+    "accuracy = {accuracy}",
+    "start.ammonia = 5",
+    "start.aob = 10",
+    "start.nob = {seed}",
+    "nob.half_saturation = {half_saturation}",
+  ])
+
+  with_tool(() => {
+    expect (last_row(plan)[5] / seed).is_near(F64.exp(0.6), 0.001)
+  })
+}
+
 // Floats near 2^53 are 2 apart, so the tank's total can't show the second milligram as it should.
 test "a drift past the tolerance aborts with the time and the residual" with scenarios {
   plan = plan_with([
