@@ -2,6 +2,7 @@
 import server/scenarios { CommandResult, run_command, start_command }
 import ./plain_model { MildPlan }
 import ./samples { plan_with }
+import ./sharp_model { SharpPlan }
 
 // It has no bacteria, so its numbers can be worked out by hand.
 const sterile = plan_with([
@@ -122,6 +123,23 @@ test "the error follows the plan's accuracy" with scenarios {
 fn last_row(plan: Str) -> List<F64> {
   lines = run_command("- --csv", input: plan).stdout.lines()
   read_row(lines[lines.size - 1]).0
+}
+
+// A food that has nearly run out is a small difference of large amounts, so the water's error is
+// judged against all that's dissolved.
+test "a run agrees with a plain model at any half-saturation" (plan: SharpPlan) with scenarios {
+  expected = plan.final_amounts()
+  allowed = 10.0 * plan.accuracy() + 5e-4
+  with_tool(() => {
+    row = last_row(plan.file())
+    for form in 0..3 {
+      expect (100.0 * row[1 + form]).is_near(expected[form], allowed * (expected[..3].sum() + 0.1))
+    }
+
+    for kind in 3..5 {
+      expect row[1 + kind].is_near(expected[kind], allowed * expected[kind])
+    }
+  })
 }
 
 // The expected level is from a separate solver, Radau IIA in extended precision.
