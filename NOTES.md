@@ -31,6 +31,7 @@
 - Lines end in LF or CR LF. A carriage return in the middle of one is a mistake.
 - A run that aborts keeps the rows that it has printed, and has no closing balance. Nor has CSV.
 - Concentrations below 0.001 mg/L are held to `accuracy` times that level, and not times their own.
+  For ammonia and nitrite, that level is their bacteria's half-saturation if it's lower.
 - If a population falls below 1e-290 mg, floats can't say whether or when it regrows. The run goes
   on, and ends with a warning on standard error and exit code 0.
 - A run that needs ten million steps for one second in the tank has stalled, and exits with 4.

@@ -60,8 +60,9 @@ A population of mass X, whose food has the concentration S, follows Monod's law:
     dead   = decay * X              becomes ammonia
 
 The solver adapts its steps to `accuracy`, and stops exactly at each event. It tries an L-stable
-Rosenbrock step (RODAS3). If that would overshoot zero, it's thrown away, and a modified Patankar
-step (MPRK43) is taken, which can't. Both conserve nitrogen, and nothing is clipped or rescaled.
+Rosenbrock step (RODAS3). If that would overshoot zero, or a food rises too sharply for it to
+follow, it's thrown away. A modified Patankar step (MPRK43) is then taken, which can't overshoot.
+Both conserve nitrogen, and nothing is clipped or rescaled.
 
 ## What's proved, checked and tested
 
@@ -93,7 +94,8 @@ a run finishes.
   rates differ by up to 18 powers of ten.
 - That the methods solve the equations above for the whole time between events, and that the true
   error follows `accuracy`. They're compared with Monod's exact solution and a plain explicit
-  solver, and whole runs of mild plans with a [plain model](src/plain_model.tests). Stiff tanks are
+  solver, and whole runs of mild plans with a [plain model](src/plain_model.tests). Runs with
+  half-saturations down to 1e-12 have [a model of their own](src/sharp_model.tests). Stiff tanks are
   also tested to take long steps.
 - How a water change mixes each form, the order of events at the same moment, and when rows are due.
 - The reading of plans, the text of rows, warnings and aborts, and which exit code a failure gets.

@@ -1,14 +1,15 @@
 // One step of RODAS3, a third-order L-stable Rosenbrock method (Sandu and others, 1997).
 //
 // It solves with the equations' Jacobian, so it stays accurate in long steps while a fast change
-// follows a slow one. But it can overshoot zero when a pool runs out, and then it has no answer.
-import ./kinetics { Kinetics }
+// follows a slow one. But it has no answer if it overshoots zero when a pool runs out, or if a food
+// rises so far that the Jacobian no longer describes it.
+import ./kinetics { Kinetics, Population }
 import ./steps { Step }
 import ./tank { Pools, has_no_negative }
 
 type Vector = [F64; 5]
 
-// Returns none if any stage has an amount that's negative, or isn't a number.
+// Returns none if any stage has an amount that's negative or isn't a number, or if a food surges.
 pub fn step(kinetics: Kinetics, start: Pools, days: F64) -> Step? {
   claim if result is some(taken) {
     has_no_negative(taken.third_order) and has_no_negative(taken.second_order)
@@ -28,7 +29,16 @@ pub fn step(kinetics: Kinetics, start: Pools, days: F64) -> Step? {
   at_second = to_vector(kinetics.flows(second_order).net())
   k4 = matrix.solve(add(at_second, 1.0 / days, add(difference, -8.0 / 3.0, k3)))
 
-  Step { third_order: try to_pools(add(to_vector(second_order), 1.0, k4)), second_order }
+  end = try to_pools(add(to_vector(second_order), 1.0, k4))
+  if surges(start.ammonia, end.ammonia, kinetics.aob, kinetics.volume) { return none }
+  if surges(start.nitrite, end.nitrite, kinetics.nob, kinetics.volume) { return none }
+  Step { third_order: end, second_order }
+}
+
+// Whether `half_saturation + food` more than doubles. The Jacobian then expects the bacteria to eat
+// far more than they can. Both of a step's answers share that mistake, so they may still agree.
+fn surges(before: F64, after: F64, eater: Population, volume: F64) -> Bool {
+  after > 2.0 * before + eater.half_saturation * volume
 }
 
 fn to_vector(pools: Pools) -> Vector {

@@ -35,6 +35,18 @@ test "a step that overshoots zero is refused, and not clipped" {
   expect step(ordinary, Pools { ..half_cycled, aob: 50.0 }, 1.0) is none
 }
 
+test "a step in which either food surges is refused" {
+  aob = Population { ..ordinary.aob, half_saturation: 1e-9 }
+  nob = Population { ..ordinary.nob, half_saturation: 1e-9 }
+  (kinetics, start) = each(
+    (Kinetics { ..ordinary, aob }, Pools { ..half_cycled, ammonia: 0.0, aob: 1e-9 }),
+    (Kinetics { ..ordinary, nob }, Pools { ..half_cycled, nitrite: 0.0, nob: 1e-9 }),
+  )
+
+  expect step(kinetics, start, 1e-3) is none
+  expect step(ordinary, start, 1e-3) is not none
+}
+
 test "bacteria don't appear from nothing" {
   taken = step(ordinary, Pools { ..half_cycled, nob: 0.0 }, 0.1) else panic("nothing runs out")
   expect taken.third_order.nob == 0.0

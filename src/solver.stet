@@ -1,5 +1,5 @@
 // Step control: chooses each step's length, so that its estimated error meets the user's accuracy.
-import ./kinetics { Kinetics }
+import ./kinetics { Kinetics, Population }
 import ./patankar
 import ./rosenbrock
 import ./steps { Step }
@@ -56,7 +56,7 @@ pub fn Solver.advance(edit self, pools: Pools, max_days: F64) -> Progress? {
   claim if result is some(progress) {
     try_step(@kinetics, pools, progress.days) is some(taken)
       and identical(progress.pools, taken.third_order)
-      and is_within(@accuracy, taken, @kinetics.volume)
+      and is_within(@accuracy, taken, @kinetics)
   }
 
   claim if result is some(progress) {
@@ -83,11 +83,12 @@ pub fn Solver.advance(edit self, pools: Pools, max_days: F64) -> Progress? {
 
 // The estimated error of each of the five amounts meets the accuracy. The floors are the ones in
 // NOTES.md, and are written out so that a change to the solver's own can't change this too.
-spec fn is_within(accuracy: F64, step: Step, volume: F64) -> Bool {
+spec fn is_within(accuracy: F64, step: Step, kinetics: Kinetics) -> Bool {
   a = step.third_order
   b = step.second_order
-  agree(a.ammonia, b.ammonia, 0.001 * volume, accuracy)
-    and agree(a.nitrite, b.nitrite, 0.001 * volume, accuracy)
+  volume = kinetics.volume
+  agree(a.ammonia, b.ammonia, min(0.001, kinetics.aob.half_saturation) * volume, accuracy)
+    and agree(a.nitrite, b.nitrite, min(0.001, kinetics.nob.half_saturation) * volume, accuracy)
     and agree(a.nitrate, b.nitrate, 0.001 * volume, accuracy)
     and agree(a.aob, b.aob, 1e-290, accuracy)
     and agree(a.nob, b.nob, 1e-290, accuracy)
@@ -125,16 +126,16 @@ fn try_step(kinetics: Kinetics, pools: Pools, days: F64) -> Step? {
 
 // The step's worst error, as a multiple of what's allowed.
 fn Solver.error(self, step: Step) -> F64 {
-  claim if result <= 1.0 { is_within(@accuracy, step, @kinetics.volume) }
+  claim if result <= 1.0 { is_within(@accuracy, step, @kinetics) }
 
   a = step.third_order
   b = step.second_order
   if not (a.total() + b.total()).is_finite() { return F64.infinity() }
-  trace = trace_concentration * @kinetics.volume
+  volume = @kinetics.volume
   gaps = [
-    relative_gap(a.ammonia, b.ammonia, trace),
-    relative_gap(a.nitrite, b.nitrite, trace),
-    relative_gap(a.nitrate, b.nitrate, trace),
+    relative_gap(a.ammonia, b.ammonia, trace_of_food(@kinetics.aob) * volume),
+    relative_gap(a.nitrite, b.nitrite, trace_of_food(@kinetics.nob) * volume),
+    relative_gap(a.nitrate, b.nitrate, trace_concentration * volume),
     relative_gap(a.aob, b.aob, trace_mass),
     relative_gap(a.nob, b.nob, trace_mass),
   ]
@@ -150,6 +151,10 @@ fn Solver.error(self, step: Step) -> F64 {
 
   worst / @accuracy
 }
+
+// A level that the bacteria respond to is never a mere trace. When a step has them eat more than
+// they can, the only sign of it may be an error in their food the size of their half-saturation.
+fn trace_of_food(eater: Population) -> F64 { min(trace_concentration, eater.half_saturation) }
 
 fn relative_gap(a: F64, b: F64, floor: F64) -> F64 {
   if a == b { 0.0 } else { (a - b).abs() / (max(a, b) + floor) }
