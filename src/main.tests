@@ -80,7 +80,7 @@ fn read_row(line: Str) -> (List<F64>, Text) {
   (cells.split(',').map(cell => cell.to_float() else panic("a cell is a number")), note)
 }
 
-test "every row agrees with a plain model of the aquarium" (plan: MildPlan) with scenarios {
+fn expect_rows_of_model(plan: MildPlan) {
   expected = plan.rows()
   with_tool(() => {
     outcome = run_command("- --csv --events", input: plan.file())
@@ -94,6 +94,14 @@ test "every row agrees with a plain model of the aquarium" (plan: MildPlan) with
       }
     }
   })
+}
+
+test "every row agrees with a plain model of the aquarium" (plan: MildPlan) with scenarios {
+  expect_rows_of_model(plan)
+}
+
+test "so does every row of the fastest plans that the model draws" with scenarios {
+  expect_rows_of_model(plain_model.fed_hourly(each(1..=5)))
 }
 
 // The tank has one population and no decay, so Monod's equation gives the exact time at which

@@ -1,7 +1,7 @@
 // A slow, plain aquarium, written from README.md. It shares no code with the program, and mustn't.
 //
 // It works in concentrations, looks at every entry once an hour, and takes the classic Runge-Kutta
-// method's steps in between. So its plans are kept mild enough for steps of a minute.
+// method's steps in between. So its plans are kept mild enough for steps of ten seconds.
 type Quarters = Int where 0 <= it <= 4
 type SomeQuarters = Int where 1 <= it <= 3
 type Hour = Int where 0 <= it <= 30
@@ -102,8 +102,10 @@ fn moved(levels: Levels, slopes: Levels, days: F64) -> Levels {
   end
 }
 
-fn MildPlan.after_a_minute(self, levels: Levels) -> Levels {
-  days = 1.0 / 1440.0
+const steps_per_hour = 360
+
+fn MildPlan.after_a_step(self, levels: Levels) -> Levels {
+  days = 1.0 / F64(24 * steps_per_hour)
   a = @slopes(levels)
   b = @slopes(moved(levels, a, days / 2.0))
   c = @slopes(moved(levels, b, days / 2.0))
@@ -145,8 +147,22 @@ pub fn MildPlan.rows(self) -> List<Row> {
       rows.push(Row { hour, levels, note: chore.words() })
     }
 
-    for _ in 0..60 { levels = @after_a_minute(levels) }
+    for _ in 0..steps_per_hour { levels = @after_a_step(levels) }
   }
 
   rows
+}
+
+// The smallest tank, with the hungriest AOB, and up to five full feedings in every hour.
+pub fn fed_hourly(feedings: Int) -> MildPlan {
+  MildPlan {
+    volume: 1,
+    start: [3, 0, 0],
+    fresh: [0, 0, 0],
+    aob: Bacteria { seed: 3, max_growth: 3, half_saturation: 1, yield: 1, decay: 0 },
+    nob: Bacteria { seed: 1, max_growth: 1, half_saturation: 1, yield: 1, decay: 0 },
+    chores: List.filled(feedings, Chore { kind: :feed, amount: 4, at: 0, period: 1, lasts: none }),
+    duration: 24,
+    report_every: 1,
+  }
 }
