@@ -230,6 +230,29 @@ test "numbers that overflow abort the run" with scenarios {
   })
 }
 
+test "a concentration that overflows aborts the run, and isn't printed" with scenarios {
+  plan = plan_with(["volume = 1e-300", "feed 1e10 at 2d"])
+  with_tool(() => {
+    outcome = run_command("- --csv --events", input: plan)
+    expect outcome.stdout.ends_with("\n2,0,0,0,0,0,0,\n")
+    expect outcome.exit_code == 4
+    expect outcome.stderr
+      == "nitrify: aborted at day 2: the amounts or rates are too extreme to compute\n"
+  })
+}
+
+test "so does a total in the closing balance" with scenarios {
+  plan = plan_with(["feed 1e307 at 0d every 1h", "change 100% at 0d every 1h"])
+  with_tool(() => {
+    outcome = run_command("-", input: plan)
+    expect outcome.stdout.lines()[2..].map(line => line.trim().cut(' ').0).join(" ")
+      == "0.0000 1.0000 2.0000"
+    expect outcome.exit_code == 4
+    expect outcome.stderr
+      == "nitrify: aborted at day 2: the amounts or rates are too extreme to compute\n"
+  })
+}
+
 test "a population that starves beyond the range of a float gets a warning" with scenarios {
   name = each("aob", "nob")
   plan = plan_with(["start.{name} = 1", "{name}.decay = 1000"])
