@@ -81,10 +81,14 @@ fn amount(style: Style, x: F64) -> Text {
 
 // CSV has every digit. The table uses an exponent for a trace, which mustn't pass for zero.
 fn number(style: Style, x: F64) -> Text {
+  proved require x.is_finite()
+
   if style is :csv { return "{x}" }
   if x == 0.0 or 0.01 <= x < 1e6 { x.to_fixed(4) } else { printf.format_double(x, 'e', 3) }
 }
 
 fn residual(style: Style, mg: F64) -> Text {
+  proved require mg.is_finite()
+
   if style is :csv or mg == 0.0 { "{mg}" } else { printf.format_double(mg, 'e', 1) }
 }
