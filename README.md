@@ -86,8 +86,8 @@ Both conserve nitrogen, and nothing is clipped or rescaled.
 - Each step is given the plan's rate constants, and its *estimated* error in all five amounts meets
   the plan's `accuracy`.
 
-**Checked at run time:** the balance itself. Nothing proves that a step conserves nitrogen, or that
-a run finishes.
+**Checked at run time:** the balance itself, and that each amount that's printed is finite. Nothing
+proves that a step conserves nitrogen, or that a run finishes.
 
 **Only tested:**
 - That the methods conserve nitrogen, and so clip nothing inside a step, on generated tanks whose

@@ -9,6 +9,7 @@ import system
 import ./balance { Abort }
 import ./plan_file
 import ./report { Style }
+import ./schedule { to_days }
 import ./simulation { Plan }
 
 // The plan that's run is the one that was read, and every row is from that run's books.
@@ -60,7 +61,7 @@ fn print_run(plan: Plan, style: Style, shows_events: Bool) {
       }
     })
 
-    if style is :aligned { print(report.summary(end.state)) }
+    if style is :aligned { print(report.summary(end.state, to_days(plan.duration))) }
     if end.has_lost_population {
       io.print_error("nitrify: {report.lost_population_warning()}")
     }

@@ -19,27 +19,28 @@ pub fn header(style: Style) -> Text {
 
 pub fn row(style: Style, volume: Positive, event: Event, state: Audited) -> Text {
   pools = state.pools
+  day = to_days(event.at)
   cells = [
-    number(style, to_days(event.at)),
-    amount(style, pools.ammonia / volume),
-    amount(style, pools.nitrite / volume),
-    amount(style, pools.nitrate / volume),
-    amount(style, pools.aob),
-    amount(style, pools.nob),
+    number(style, day),
+    amount(style, pools.ammonia / volume, day),
+    amount(style, pools.nitrite / volume, day),
+    amount(style, pools.nitrate / volume, day),
+    amount(style, pools.aob, day),
+    amount(style, pools.nob, day),
     residual(style, state.residual()),
   ]
 
   line(style, cells, describe(event.action))
 }
 
-pub fn summary(state: Audited) -> Text {
+pub fn summary(state: Audited, day: F64) -> Text {
   ledger = state.ledger
   rows = [
-    ("at the start", amount(:aligned, ledger.started)),
-    ("+ food", amount(:aligned, ledger.fed)),
-    ("+ fresh water", amount(:aligned, ledger.refilled)),
-    ("- drained", amount(:aligned, ledger.drained)),
-    ("at the end", amount(:aligned, state.pools.total())),
+    ("at the start", amount(:aligned, ledger.started, day)),
+    ("+ food", amount(:aligned, ledger.fed, day)),
+    ("+ fresh water", amount(:aligned, ledger.refilled, day)),
+    ("- drained", amount(:aligned, ledger.drained, day)),
+    ("at the end", amount(:aligned, state.pools.total(), day)),
     ("residual", residual(:aligned, state.residual())),
   ]
 
@@ -72,10 +73,14 @@ fn line(style: Style, cells: [Text], note: Str) -> Text {
   if note.is_empty() { "{columns}\n" } else { "{columns}  {note}\n" }
 }
 
-// Every concentration and mass is printed through this.
-fn amount(style: Style, x: F64) -> Text {
+// Every concentration and mass is printed through this. A concentration or one of the ledger's
+// totals can overflow while the tank still passes its audit.
+fn amount(style: Style, x: F64, day: F64) -> Text {
   proved require is_not_negative(x)
 
+  claim succeeds == x.is_finite()
+
+  if not x.is_finite() { fail Abort.out_of_range(day) }
   number(style, x)
 }
 
