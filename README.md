@@ -25,6 +25,7 @@ The residual is the nitrogen in the tank minus what should be there, so it can h
 | 2 | The command line or the plan has a mistake, or the plan can't be read. |
 | 3 | The output couldn't be written. |
 | 4 | The amounts or rates are too extreme to compute. |
+| 141 | The output's reader went away, as with `head`. |
 
 ## The plan
 
@@ -37,7 +38,7 @@ a unit, as in `30m`, `12h`, `1.5d` or `6w`.
 | `volume` | liters of water | required |
 | `duration`, `report_every` | how long to run, and how often to print a row | required |
 | `tolerance` | the largest residual allowed, in mg. Rounding alone leaves about 1e-11 in the example | required |
-| `accuracy` | the relative error allowed in each step, from 1e-10 to 0.01 | 1e-6 |
+| `accuracy` | the relative error allowed in each step, from 1e-10 to 0.01. A whole run's error can be 100 times that | 1e-6 |
 | `start.ammonia`, `start.nitrite`, `start.nitrate` | the water at the start, in mg/L | 0 |
 | `start.aob`, `start.nob` | the bacteria at the start, in mg. A population of 0 never appears | required |
 | `fresh.ammonia`, `fresh.nitrite`, `fresh.nitrate` | the water that refills the tank, in mg/L | 0 |
@@ -84,7 +85,7 @@ Both conserve nitrogen, and nothing is clipped or rescaled.
 - In a run that finishes, each feeding and water change happens exactly once for each time that the
   plan gives up to its end, and they happen in order of time.
 - Each step is given the plan's rate constants, and its *estimated* error in all five amounts meets
-  the plan's `accuracy`.
+  the plan's `accuracy`. That the estimate is any good is only tested.
 
 **Checked at run time:** the balance itself, and that each amount that's printed is finite. Nothing
 proves that a step conserves nitrogen, or that a run finishes.
