@@ -194,6 +194,26 @@ test "a few NOB in a flood of nitrite grow at their maximum rate, and no faster"
   })
 }
 
+// One step for the whole second day would give two answers that agree, and are both 12% too high.
+test "ammonia settles at the right level after a calm tank's water is changed" with scenarios {
+  plan = plan_with([
+    "accuracy = 1e-3",
+    "start.aob = 10",
+    "start.nob = 1",
+    "aob.max_growth = 0.25",
+    "aob.half_saturation = 0.1",
+    "aob.yield = 0.025",
+    "aob.decay = 0.0625",
+    "nob.max_growth = 0.5",
+    "nob.half_saturation = 1",
+    "nob.yield = 0.025",
+    "nob.decay = 0.0625",
+    "change 100% at 1d",
+  ])
+
+  with_tool(() => { expect last_row(plan)[1].is_near(6.92e-4, 5e-6) })
+}
+
 // Floats near 2^53 are 2 apart, so the tank's total can't show the second milligram as it should.
 test "a drift past the tolerance aborts with the time and the residual" with scenarios {
   plan = plan_with([
