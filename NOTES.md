@@ -7,7 +7,7 @@
 - **Does food turn into ammonia at once?** Yes, and a feeding is given as the nitrogen that it adds.
 - **Do bacteria die?** Only if the user gives a decay rate. Their nitrogen then returns as ammonia.
 - **Is the tolerance absolute or relative?** Absolute, in milligrams of nitrogen, like the residual.
-  So rounding alone can end a very long run: the example, left for 18.6 years, uses up its 1e-6 mg.
+  So rounding alone can end a very long run: the example, left for 20 years, uses up its 1e-6 mg.
   A share of the tank's nitrogen would grow with the tank.
 - **Should a run have a limit on its total work?** It has none, apart from the stall rule below, so a
   long plan is never refused. Absurd rates, such as 1e200, can take most of a minute to exit with 4.

@@ -13,8 +13,8 @@ The table begins like this. AOB are the bacteria that eat ammonia, and NOB those
             day     ammonia     nitrite     nitrate         AOB         NOB    residual
                      mg N/L      mg N/L      mg N/L        mg N        mg N        mg N
          0.0000      2.0000      0.0000      1.0000      0.0100   5.000e-03           0
-         4.0000      3.9574      0.0417      1.0001      0.0883   4.364e-03     1.7e-13
-         8.0000      4.1945      0.4459      1.0011      0.9858   4.887e-03    -1.1e-13
+         4.0000      3.9574      0.0417      1.0001      0.0883   4.364e-03     2.3e-13
+         8.0000      4.1945      0.4459      1.0011      0.9858   4.887e-03     5.7e-13
 
 The residual is the nitrogen in the tank minus what should be there, so it can have either sign.
 
@@ -60,10 +60,11 @@ A population of mass X, whose food has the concentration S, follows Monod's law:
     passed = eaten - growth         becomes nitrite (AOB) or nitrate (NOB)
     dead   = decay * X              becomes ammonia
 
-The solver adapts its steps to `accuracy`, and stops exactly at each event. It tries an L-stable
-Rosenbrock step (RODAS3). If that would overshoot zero, or a food rises too sharply for it to
-follow, it's thrown away. A modified Patankar step (MPRK43) is then taken, which can't overshoot.
-Both conserve nitrogen, and nothing is clipped or rescaled.
+The solver adapts its steps to `accuracy`, stops exactly at each event, and goes back to short steps
+after a feeding or a water change. It tries an L-stable Rosenbrock step (RODAS3). If that would
+overshoot zero, or a food rises too sharply for it to follow, it's thrown away. A modified Patankar
+step (MPRK43) is then taken, which can't overshoot. Both conserve nitrogen, and nothing is clipped
+or rescaled.
 
 ## What's proved, checked and tested
 

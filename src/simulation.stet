@@ -86,6 +86,7 @@ pub fn run<E>(plan: Plan, observe: fn(Event, Audited) fails E) -> Ending {
     state = integrate(edit stepper, state, to_days(now), to_days(event.at - now))
     now = event.at
     state = apply(plan, state, event.action, to_days(now))
+    if event.action is not :report { stepper.restart() }
     observe(event, state)
   }
 

@@ -134,6 +134,7 @@ test "a drift between two events is reported at the end of the step that drifted
   }
 
   pools.ammonia = 64.0
+  stepper.restart()
   while amounts(pools).sum() == 64.75 {
     progress = stepper.advance(pools, 30.0 - day) else panic("the numbers are small")
     pools = progress.pools

@@ -45,6 +45,10 @@ pub fn Solver.new(kinetics: Kinetics, accuracy: Accuracy) -> Solver {
   Solver { kinetics, accuracy }
 }
 
+// Goes back to short steps, for a tank that has just been disturbed. A step that suited the calm
+// tank could pass over its whole response, and the error estimate for such a step is mostly luck.
+pub fn Solver.restart(edit self) { @next_days = min(@next_days, first_step_days) }
+
 // Takes one step of at most `max_days`, and shortens it until it's accurate enough. Returns none if
 // no step is, which happens when the numbers are beyond the range of a float, or if it has stalled.
 pub fn Solver.advance(edit self, pools: Pools, max_days: F64) -> Progress? {
