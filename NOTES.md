@@ -11,6 +11,7 @@
   A share of the tank's nitrogen would grow with the tank.
 - **Should a run have a limit on its total work?** It has none, apart from the stall rule below, so a
   long plan is never refused. Absurd rates, such as 1e200, can take most of a minute to exit with 4.
+  Some plans slip past that rule: one day with 1e307 mg of NOB hadn't ended after two minutes.
 
 ## Rules that must always hold
 1. I never see a negative amount, and no amount was clipped to zero to spare me one.
