@@ -308,3 +308,44 @@ test "a reader that goes away ends the tool with 141" with scenarios {
     expect process.wait_for_exit(1m) == 141
   })
 }
+
+// The day and the event of each row that a plan prints with its events.
+fn event_rows(plan: Str) -> List<Text> {
+  rows = run_command("- --csv --events", input: plan).stdout.lines()[1..].map(read_row)
+  rows.map(((numbers, note)) => "{numbers[0]}:{note}")
+}
+
+test "all the conditions at one moment read the water before any entry then" with scenarios {
+  hours = each(0, 12, 24)
+  plan = plan_with([
+    "report_every = 2d",
+    "start.nitrite = 8",
+    "change 100% at {hours}h every 12h if nitrite > 5",
+    "feed 1 at {hours}h every 12h if nitrite > 5",
+    "feed 2 at {hours}h if nitrite < 5",
+    "feed 3 at {hours}h if ammonia > 0",
+    "feed 4 at {hours}h1us if nitrite < 5 and ammonia > 0",
+  ])
+
+  (day, just_after) = (to_days(hours * 1h), to_days(hours * 1h + 1us))
+  with_tool(() => {
+    expect event_rows(plan)
+      == ["0:", "{day}:change 100%", "{day}:feed 1", "{just_after}:feed 4", "2:"]
+  })
+}
+
+// In floats, 0.1 * 3 / 3 is a little more than 0.1.
+test "a condition reads every digit that CSV shows" with scenarios {
+  plan = plan_with([
+    "volume = 3",
+    "start.nitrate = 0.1",
+    "feed 1 at 2d if nitrate > 0.1",
+    "feed 2 at 2d if nitrate > 0.10000000000000002",
+    "feed 3 at 2d if nitrate < 0.10000000000000002",
+  ])
+
+  with_tool(() => {
+    expect last_row(plan)[3] == 0.10000000000000002
+    expect event_rows(plan) == ["0:", "1:", "2:", "2:feed 1"]
+  })
+}

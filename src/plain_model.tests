@@ -9,8 +9,35 @@ type Hours = Int where 1 <= it <= 24
 
 // A chore's amount is in quarters: of 40 mg for a feeding, and of the water for a change.
 type Kind = feed | change
-data Chore { kind: Kind, amount: Quarters, at: Hour, period: Hours?, lasts: Hour? }
+
+data Chore {
+  kind: Kind,
+  amount: Quarters,
+  at: Hour,
+  period: Hours?,
+  lasts: Hour?,
+  checks: Checks = [],
+}
+
 type Chores = List<Chore> where it.size <= 5
+
+const forms = ["ammonia", "nitrite", "nitrate"]
+
+// One comparison in a condition.
+type FormIndex = Int where 0 <= it <= 2
+data Check { form: FormIndex, is_below: Bool, quarters: Quarters }
+type Checks = List<Check> where it.size <= 2
+
+// It isn't a round number, since a reading within rounding of its limit can fall either way.
+fn Check.limit(self) -> F64 { part(@quarters, 3.0) + 0.31417 }
+
+fn Check.words(self) -> Text {
+  "{forms[@form]} {if @is_below { "<" } else { ">" }} {@limit()}"
+}
+
+fn Check.passes(self, reading: Levels) -> Bool {
+  if @is_below { reading[@form] < @limit() } else { reading[@form] > @limit() }
+}
 
 data Bacteria {
   seed: SomeQuarters,
@@ -58,7 +85,7 @@ pub fn MildPlan.file(self) -> Text {
   var text = "volume = {@liters()}\ntolerance = 1e-9\naccuracy = 1e-9\n"
   text += "duration = {@duration}h\nreport_every = {@report_every}h\n"
   text += @aob.settings("aob") + @nob.settings("nob")
-  for i, form in ["ammonia", "nitrite", "nitrate"] {
+  for i, form in forms {
     text += "start.{form} = {@start[i]}\nfresh.{form} = {@fresh[i]}\n"
   }
 
@@ -67,6 +94,10 @@ pub fn MildPlan.file(self) -> Text {
     if chore.period is some(hours) {
       text += " every {hours}h"
       if chore.lasts is some(lasts) { text += " until {chore.at + lasts}h" }
+    }
+
+    for i, check in chore.checks {
+      text += " {if i == 0 { "if" } else { "and" }} {check.words()}"
     }
 
     text += "\n"
@@ -138,7 +169,9 @@ pub fn MildPlan.rows(self) -> List<Row> {
   var rows = List<Row>()
   for hour in 0..=@duration {
     if hour % @report_every == 0 or hour == @duration { rows.push(Row { hour, levels, note: "" }) }
+    reading = levels
     for chore in @chores.filter(listed => listed.is_due(hour)) {
+      if not chore.checks.all(check => check.passes(reading)) { continue }
       match chore.kind {
         :feed => levels[0] += part(chore.amount, 40.0) / @liters()
         :change => for i in 0..3 { levels[i] += part(chore.amount, F64(@fresh[i]) - levels[i]) }

@@ -1,10 +1,11 @@
 // Reads a plan from its text. Each line is a setting, `name = value`, or an entry in the schedule.
 import time
 import ./kinetics { Kinetics, Population, Yield }
+import ./routine { Comparison, Side }
 import ./schedule { Action, Entry, Period, Time }
 import ./simulation { Plan }
 import ./solver { Accuracy }
-import ./tank { Fraction, NonNegative, Positive, Water }
+import ./tank { Form, Fraction, NonNegative, Positive, Water }
 
 // A setting that's missing has no line.
 pub data Mistake { line: Int?, message: Text }
@@ -21,8 +22,9 @@ pub fn parse(text: Str) -> Plan {
       fail Mistake { line, message: "this line has a carriage return in the middle" }
     }
 
+    // An `=` that follows an `if` is a mistake in a condition, and doesn't make a setting.
     (content, _) = whole_line.cut('#')
-    if content.cut('=') is (name, some(value)) {
+    if content.cut('=') is (name, some(value)) and not name.words().has("if") {
       settings.add(Value { line, name: name.trim(), text: value.trim() })
     } else if not content.is_blank() {
       entries.push(parse_entry(line, content.words().list()))
@@ -47,8 +49,15 @@ pub fn parse(text: Str) -> Plan {
   }
 }
 
-// Reads `feed MG` or `change PERCENT%`, and then `at TIME [every TIME [until TIME]]`.
+// Reads an entry, and the condition that it may end with.
 fn parse_entry(line: Int, words: [Str]) -> Entry {
+  position = words.find("if") else return parse_timed_action(line, words)
+  entry = parse_timed_action(line, words[..position])
+  Entry { ..entry, condition: parse_condition(line, words[position + 1..]) }
+}
+
+// Reads `feed MG` or `change PERCENT%`, and then `at TIME [every TIME [until TIME]]`.
+fn parse_timed_action(line: Int, words: [Str]) -> Entry {
   action: Action = match words {
     ["feed", amount, ..] => :feed(Value { line, name: "feed", text: amount }.non_negative())
     ["change", share, ..] => :change_water(Value { line, name: "change", text: share }.percentage())
@@ -77,6 +86,31 @@ fn parse_entry(line: Int, words: [Str]) -> Entry {
   }
 
   entry
+}
+
+// Reads comparisons such as `ammonia < 0.25`, joined by `and`.
+fn parse_condition(line: Int, words: [Str]) -> List<Comparison> {
+  var condition = List<Comparison>()
+  for part in words.split_where(word => word == "and") {
+    [name, sign, level] = part else fail bad_condition(line, words)
+    form = Form.from_name(name) else fail bad_condition(line, words)
+    side: Side = match sign {
+      "<" => :below
+      ">" => :above
+      else => fail bad_condition(line, words)
+    }
+
+    limit = Value { line, name: "the condition's level", text: level }.non_negative()
+    condition.push(Comparison { form, side, limit })
+  }
+
+  condition
+}
+
+fn bad_condition(line: Int, words: [Str]) -> Mistake {
+  Value { line, name: "the condition", text: words.join(" ") }.should_be(
+    "ammonia, nitrite or nitrate, then < or >, then a level, with \"and\" before any more"
+  )
 }
 
 type Settings { by_name: Map<Text, Value> }

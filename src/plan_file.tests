@@ -161,3 +161,47 @@ test "a damaged plan is read or refused, without a panic" (position: u16, new_by
   if new_byte is some(byte) { damaged[index] = byte } else { damaged.truncate(index) }
   _ = mistake_in(damaged.utf8_lossy())
 }
+
+test "any entry may end with a condition" {
+  start = each("feed 1 at 1d", "change 5% at 1d every 2d", "feed 1 at 1d every 1d until 3d")
+  line = "{start} if ammonia < 0.25 and\tnitrite > 0 and nitrate < 4e1  # or = <="
+  expect parse(plan_with([line])).entries == [
+    Entry {
+      ..parse(plan_with([start])).entries[0],
+      condition: [
+        Comparison { form: :ammonia, side: :below, limit: 0.25 },
+        Comparison { form: :nitrite, side: :above, limit: 0.0 },
+        Comparison { form: :nitrate, side: :below, limit: 40.0 },
+      ],
+    },
+  ]
+}
+
+test "a mistake in a condition says that the condition is at fault" {
+  condition = each(
+    "ammonia <= 0.25",
+    "ammonia >= 0.25",
+    "ammonia = 0.25",
+    "ammonia=0.25",
+    "ammonia<0.25",
+    "ammonia < 1 or nitrite < 1",
+    "ammonia < 1 and nitrite == 1",
+    "ammonia < 1 nitrite < 1",
+    "ammonia < 1 if nitrite < 1",
+    "ammonia < 1 until 2d",
+    "ammonia < 1 and",
+    "and ammonia < 1",
+    "ammonia <",
+    "1 > ammonia",
+    "aob < 1",
+    "ammonia < -0",
+    "ammonia < nan",
+    "ammonia < 1e999",
+    "ammonia > 1e-400",
+    "",
+  )
+
+  expect mistake_in("feed 1 at 1d if {condition}\n{least_plan}") is some(mistake)
+    and mistake.line == 1
+    and mistake.message.starts_with("the condition")
+}

@@ -19,12 +19,13 @@ pub fn header(style: Style) -> Text {
 
 pub fn row(style: Style, volume: Positive, event: Event, state: Audited) -> Text {
   pools = state.pools
+  levels = pools.levels(volume)
   day = to_days(event.at)
   cells = [
     number(style, day),
-    amount(style, pools.ammonia / volume, day),
-    amount(style, pools.nitrite / volume, day),
-    amount(style, pools.nitrate / volume, day),
+    amount(style, levels.ammonia, day),
+    amount(style, levels.nitrite, day),
+    amount(style, levels.nitrate, day),
     amount(style, pools.aob, day),
     amount(style, pools.nob, day),
     residual(style, state.residual()),

@@ -2,6 +2,7 @@
 //
 // Times are whole microseconds, so a repeat never drifts, and two entries that name the same moment
 // really do tie.
+import ./routine { Comparison }
 import ./tank { Fraction, NonNegative }
 
 pub type Time = Duration where it >= 0s  // since the start of the run
@@ -9,19 +10,27 @@ pub type Period = Duration where it > 0s
 
 pub type Action = report | feed(nitrogen: NonNegative) | change_water(share: Fraction)
 
-// Happens at `at`, and if it has a period, again after each one, up to and including `until`.
-pub data Entry { action: Action, at: Time, period: Period? = none, until: Time? = none }
+// Is due at `at`, and if it has a period, again after each one, up to and including `until`.
+pub data Entry {
+  action: Action,
+  at: Time,
+  period: Period? = none,
+  until: Time? = none,
+  condition: List<Comparison> = [],
+}
 
-pub data Event { action: Action, at: Time }
+pub data Event { action: Action, at: Time, condition: List<Comparison> = [] }
 
 // `rank` is the entry's position in the list, which breaks ties.
 data Pending { entry: Entry, rank: Size }
 
 fn is_sooner(a: Pending, b: Pending) -> Bool { (a.entry.at, a.rank) < (b.entry.at, b.rank) }
 
-// Whether an entry asks for `action` at `time`, if the run lasts that long.
-pub spec fn is_due(entry: Entry, action: Action, time: Duration) -> Bool {
-  identical(entry.action, action) and (time == entry.at or is_repeat(entry, time))
+// Whether an entry asks for an event, if the run lasts that long.
+pub spec fn is_due(entry: Entry, event: Event) -> Bool {
+  identical(entry.action, event.action)
+    and identical(entry.condition, event.condition)
+    and (event.at == entry.at or is_repeat(entry, event.at))
 }
 
 spec fn is_repeat(entry: Entry, time: Duration) -> Bool {
@@ -34,23 +43,17 @@ pub type Schedule { pending: Heap<Pending>, pub readonly end: Time }
   claim is_heap(@pending.items(), is_sooner)
   claim every item in @pending.items() { item.entry.at <= @end }
 
-// How many more times `action` will happen at `time`.
-pub spec fn Schedule.owed(self, action: Action, time: Duration) -> Int {
-  if time > @end {
-    0
-  } else {
-    @pending.items().count(item => is_due(item.entry, action, time))
-  }
+// How many more times it will give an event.
+pub spec fn Schedule.owed(self, event: Event) -> Int {
+  if event.at > @end { 0 } else { @pending.items().count(item => is_due(item.entry, event)) }
 }
 
 // Events after `end` never happen.
 pub fn Schedule.new(entries: [Entry], end: Time) -> Schedule {
   claim result.end == end
-  claim every action: Action {
-    every time: Time {
-      result.owed(action, time)
-        == if time > end { 0 } else { entries.count(entry => is_due(entry, action, time)) }
-    }
+  claim every event: Event {
+    result.owed(event)
+      == if event.at > end { 0 } else { entries.count(entry => is_due(entry, event)) }
   }
 
   var pending = Heap<Pending>()
@@ -66,18 +69,14 @@ pub Schedule is Iterator {
     claim @end == old @end
 
     // It gives one event that's owed, and owes every other as before.
-    claim every action: Action {
-      every time: Time {
-        is_given = result is some(event) and identical(event.action, action) and event.at == time
-        (old self).owed(action, time) == @owed(action, time) + if is_given { 1 } else { 0 }
-      }
+    claim every event: Event {
+      is_given = result is some(given) and identical(given, event)
+      (old self).owed(event) == @owed(event) + if is_given { 1 } else { 0 }
     }
 
     // It passes over nothing, and only stops when nothing is owed.
-    claim every action: Action {
-      every time: Time {
-        if (old self).owed(action, time) > 0 { result is some(event) and event.at <= time }
-      }
+    claim every event: Event {
+      if (old self).owed(event) > 0 { result is some(given) and given.at <= event.at }
     }
 
     Pending { entry, rank } = try @pending.pop(is_sooner)
@@ -87,7 +86,7 @@ pub Schedule is Iterator {
       @pending.push(Pending { entry: Entry { ..entry, at: entry.at + period }, rank }, is_sooner)
     }
 
-    Event { action: entry.action, at: entry.at }
+    Event { action: entry.action, at: entry.at, condition: entry.condition }
   }
 }
 

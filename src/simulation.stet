@@ -1,9 +1,10 @@
 // Runs a plan from start to end: the solver between events, and the audit after everything.
 import ./balance { Abort, Audited }
 import ./kinetics { Kinetics }
+import ./routine { calls_for }
 import ./schedule { Action, Entry, Event, Period, Schedule, to_days }
 import ./solver { Accuracy, Solver }
-import ./tank { NonNegative, Pools, Water }
+import ./tank { Levels, NonNegative, Pools, Water }
 
 pub data Plan {
   kinetics: Kinetics,
@@ -20,7 +21,7 @@ pub data Plan {
 
 pub data Ending { state: Audited, has_lost_population: Bool }
 
-// Calls `observe` with the state just after each event.
+// Calls `observe` with the state just after each event that happens.
 pub fn run<E>(plan: Plan, observe: fn(Event, Audited) fails E) -> Ending {
   // The plan's own numbers are in force from the first step to the last.
   claim before balance.audit(_, _, tolerance, _) { tolerance == plan.tolerance }
@@ -49,11 +50,9 @@ pub fn run<E>(plan: Plan, observe: fn(Event, Audited) fails E) -> Ending {
     last Schedule.next returned none and apply.calls.size == Schedule.next.calls.size - 1
   }
 
-  // An event is carried out as it was scheduled, and under its own day.
-  claim before apply(_, _, action, day) {
-    last Schedule.next returned some(event)
-      and identical(action, event.action)
-      and day == to_days(event.at)
+  // An event is carried out as it was scheduled.
+  claim before apply(_, _, used, _) {
+    last Schedule.next returned some(event) and identical(used, event)
   }
 
   // The bacteria are given the time from each event to the next.
@@ -67,25 +66,27 @@ pub fn run<E>(plan: Plan, observe: fn(Event, Audited) fails E) -> Ending {
     identical(used, plan) and last integrate returned grown and identical(state, grown)
   }
 
-  claim before integrate(_, state, _, _) {
-    if apply called { last apply returned applied and identical(state, applied) }
-  }
+  claim before integrate(_, state, _, _) { is_left_by_last_event(state) }
 
   volume = plan.kinetics.volume
   var state =
     Audited(Pools(volume, plan.start_water, plan.start_aob, plan.start_nob), plan.tolerance)
   var stepper = Solver(plan.kinetics, plan.accuracy), now = 0s
+  var reading = state.pools.levels(volume)
   for event in Schedule(report_entries(plan) + plan.entries, plan.duration) {
     invariant balance.audit never failed
     invariant apply.calls.size == Schedule.next.calls.size
     invariant now == event_time(back: 1)
-    invariant if apply called { last apply returned applied and identical(state, applied) }
+    invariant is_left_by_last_event(state)
 
     prove now == event_time(back: 2)
     prove event.at == event_time(back: 1)
     state = integrate(edit stepper, state, to_days(now), to_days(event.at - now))
+
+    // A keeper tests once and then acts, so all the entries at one moment share a reading.
+    if event.at != now { reading = state.pools.levels(volume) }
     now = event.at
-    state = apply(plan, state, event.action, to_days(now))
+    state = apply(plan, state, event, reading) else continue
     if event.action is not :report { stepper.restart() }
     observe(event, state)
   }
@@ -101,6 +102,13 @@ spec fn event_time(back: Int) -> Duration {
     event.at
   } else {
     0s
+  }
+}
+
+// A skipped event leaves the state that it found.
+spec fn is_left_by_last_event(state: Audited) -> Bool {
+  if apply called {
+    last apply(_, found, _, _) returned applied and identical(state, applied else found)
   }
 }
 
@@ -175,19 +183,24 @@ proof fn step_ends_on_time(start_day: F64, days: F64, elapsed: F64, step: F64) {
   }
 }
 
-fn apply(plan: Plan, state: Audited, action: Action, day: F64) -> Audited {
-  claim if fails abort { identical(abort.day(), day) }
-  claim if succeeds {
-    match action {
-      :report => identical(result, state)
-      :feed(nitrogen) => state.after_feeding(nitrogen, day) returns fed and identical(result, fed)
+// Returns none if the event is skipped.
+fn apply(plan: Plan, state: Audited, event: Event, reading: Levels) -> Audited? {
+  spec today = to_days(event.at)
+  claim if fails abort { identical(abort.day(), today) }
+  claim (succeeds and result is none) == not calls_for(reading, event.condition)
+  claim if succeeds and result is some(next) {
+    match event.action {
+      :report => identical(next, state)
+      :feed(nitrogen) => state.after_feeding(nitrogen, today) returns fed and identical(next, fed)
       :change_water(share) => state.after_water_change(
-        share, plan.kinetics.volume, plan.fresh_water, day,
-      ) returns changed and identical(result, changed)
+        share, plan.kinetics.volume, plan.fresh_water, today,
+      ) returns changed and identical(next, changed)
     }
   }
 
-  match action {
+  if not routine.is_met(event.condition, reading) { return none }
+  day = to_days(event.at)
+  match event.action {
     :report => state
     :feed(nitrogen) => state.after_feeding(nitrogen, day)
     :change_water(share) =>

@@ -187,3 +187,9 @@ test "a run stops for more than the plan's tolerance, and not for less" {
   expect abort_of(Plan { ..plan, tolerance: 1.999 }) == :out_of_balance(1.25, 2.0)
   expect abort_of(Plan { ..plan, tolerance: 2.0 }) is none
 }
+
+test "a skipped entry leaves the run as a report at that time would" {
+  never_met = [routine.Comparison { form: :nitrate, side: :below, limit: 0.0 }]
+  skipped = Entry { action: :feed(50.0), at: 24h, period: 24h, condition: never_met }
+  expect history(Plan { ..cycle, entries: [skipped] }) == history(cycle)
+}

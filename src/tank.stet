@@ -15,6 +15,19 @@ pub data Water {
 // and NOB are those that oxidize nitrite.
 pub data Pools { ammonia: F64, nitrite: F64, nitrate: F64, aob: F64, nob: F64 }
 
+pub type Form = ammonia | nitrite | nitrate
+
+// The concentrations that a test of the water shows, in mg/L. Unlike a plan's, they can overflow.
+pub data Levels { ammonia: F64, nitrite: F64, nitrate: F64 }
+
+pub fn Levels.of(self, form: Form) -> F64 {
+  match form {
+    :ammonia => @ammonia
+    :nitrite => @nitrite
+    :nitrate => @nitrate
+  }
+}
+
 // This isn't `x >= 0.0`, because an overflow can produce a NaN, which has no sign. The solver and
 // the audit both refuse a NaN.
 pub spec fn is_not_negative(x: F64) -> Bool { not (x < 0.0) }
@@ -41,6 +54,11 @@ pub fn Pools.new(volume: Positive, water: Water, aob: NonNegative, nob: NonNegat
     aob,
     nob,
   }
+}
+
+// Rows and conditions both read the water through this, so they agree to the last digit.
+pub fn Pools.levels(self, volume: Positive) -> Levels {
+  Levels { ammonia: @ammonia / volume, nitrite: @nitrite / volume, nitrate: @nitrate / volume }
 }
 
 pub fn Pools.dissolved(self) -> F64 { @ammonia + @nitrite + @nitrate }
