@@ -5,7 +5,7 @@ import ./tank { Fraction, NonNegative, Pools, Positive, Water, has_no_negative, 
 // What has entered and left the tank, in milligrams. The solver never writes to it.
 pub data Ledger {
   started: F64,
-  fed: F64 = 0.0,
+  fed: F64 = 0.0,  // by feedings and doses
   refilled: F64 = 0.0,
   drained: F64 = 0.0,
 
@@ -166,8 +166,36 @@ pub fn Audited.after_feeding(self, nitrogen: NonNegative, day: F64) -> Audited {
   // Only rounding can make a feeding abort a run.
   claim if is_aquarium_sized(self) and nitrogen <= 1e6 and has_room_for_rounding(self) { succeeds }
 
-  ledger = Ledger { ..@ledger, fed: @ledger.fed + nitrogen, expected: @ledger.expected + nitrogen }
-  audit(@pools.after_feeding(nitrogen), ledger, @tolerance, day)
+  audit(@pools.after_feeding(nitrogen), @ledger.after_food(nitrogen), @tolerance, day)
+}
+
+// Brings the ammonia up to `level` mg/L. It's set and not added to, so that rounding can't leave it
+// short, and in need of another dose.
+pub fn Audited.after_dose(self, level: NonNegative, volume: Positive, day: F64) -> Audited {
+  proved require @pools.needs_dose(level, volume)
+
+  spec dosed = Pools { ..@pools, ammonia: level * volume }
+  spec books = with_food(@ledger, dosed.ammonia - @pools.ammonia)
+  claim succeeds == (unaccounted(dosed, books).abs() <= @tolerance)
+  claim if succeeds {
+    identical(result.pools, dosed) and identical(result.ledger, books)
+  }
+
+  claim if succeeds { result.tolerance == @tolerance }
+  claim if fails abort { reports(abort, day, unaccounted(dosed, books)) }
+
+  // A dose never lowers ammonia, and only rounding can make one abort a run.
+  claim if succeeds { result.pools.ammonia > @pools.ammonia }
+  claim if is_aquarium_sized(self) and level * volume <= 1e6 and has_room_for_rounding(self) {
+    succeeds
+  }
+
+  ammonia = level * volume
+  audit(Pools { ..@pools, ammonia }, @ledger.after_food(ammonia - @pools.ammonia), @tolerance, day)
+}
+
+fn Ledger.after_food(self, nitrogen: F64) -> Ledger {
+  Ledger { ..self, fed: @fed + nitrogen, expected: @expected + nitrogen }
 }
 
 // The ledger's amounts come from the water that's moved. If they came from the tank's totals before

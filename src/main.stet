@@ -24,7 +24,7 @@ data Options {
   // the starting levels, rate constants and schedule, or - for standard input
   plan: cli.FileOrDash,
   csv: Bool,     // print CSV with every digit, in place of a table
-  events: Bool,  // also print a row after each feeding and water change
+  events: Bool,  // also print a row after each feeding, dose and water change
 }
 
 Options is cli.Cli { plan as "PLAN" }

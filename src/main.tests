@@ -349,3 +349,18 @@ test "a condition reads every digit that CSV shows" with scenarios {
     expect event_rows(plan) == ["0:", "1:", "2:", "2:feed 1"]
   })
 }
+
+test "a dose tops up what earlier lines left, and counts as food" with scenarios {
+  plan = plan_with([
+    "start.ammonia = 3",
+    "dose 2 at 0d every 1d",
+    "change 75% at 1d",
+    "dose 1.5 at 1d",
+    "dose 1 at 1d",
+  ])
+
+  with_tool(() => {
+    expect event_rows(plan) == ["0:", "1:", "1:change 75%", "1:dose 1.5", "2:", "2:dose 2"]
+    expect run_command("-", input: plan).stdout.lines().has("  + food            125.0000")
+  })
+}

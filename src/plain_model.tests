@@ -7,8 +7,9 @@ type SomeQuarters = Int where 1 <= it <= 3
 type Hour = Int where 0 <= it <= 30
 type Hours = Int where 1 <= it <= 24
 
-// A chore's amount is in quarters: of 40 mg for a feeding, and of the water for a change.
-type Kind = feed | change
+// A chore's amount is in quarters: of 40 mg for a feeding, of `full_dose` for a dose, and of the
+// water for a change.
+type Kind = feed | dose | change
 
 data Chore {
   kind: Kind,
@@ -21,6 +22,7 @@ data Chore {
 
 type Chores = List<Chore> where it.size <= 5
 
+const full_dose = 3.65321  // It isn't round, for the same reason as a check's limit.
 const forms = ["ammonia", "nitrite", "nitrate"]
 
 // One comparison in a condition.
@@ -76,6 +78,7 @@ fn Bacteria.settings(self, name: Str) -> Text {
 fn Chore.words(self) -> Text {
   match @kind {
     :feed => "feed {@amount * 10}"
+    :dose => "dose {part(@amount, full_dose)}"
     :change => "change {@amount * 25}%"
   }
 }
@@ -174,6 +177,8 @@ pub fn MildPlan.rows(self) -> List<Row> {
       if not chore.checks.all(check => check.passes(reading)) { continue }
       match chore.kind {
         :feed => levels[0] += part(chore.amount, 40.0) / @liters()
+        :dose if levels[0] >= part(chore.amount, full_dose) => continue
+        :dose => levels[0] = part(chore.amount, full_dose)
         :change => for i in 0..3 { levels[i] += part(chore.amount, F64(@fresh[i]) - levels[i]) }
       }
 

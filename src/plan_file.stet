@@ -56,12 +56,16 @@ fn parse_entry(line: Int, words: [Str]) -> Entry {
   Entry { ..entry, condition: parse_condition(line, words[position + 1..]) }
 }
 
-// Reads `feed MG` or `change PERCENT%`, and then `at TIME [every TIME [until TIME]]`.
+// Reads `feed MG`, `dose LEVEL` or `change PERCENT%`, and then `at TIME [every TIME [until TIME]]`.
 fn parse_timed_action(line: Int, words: [Str]) -> Entry {
   action: Action = match words {
     ["feed", amount, ..] => :feed(Value { line, name: "feed", text: amount }.non_negative())
+    ["dose", level, ..] => :dose(Value { line, name: "dose", text: level }.non_negative())
     ["change", share, ..] => :change_water(Value { line, name: "change", text: share }.percentage())
-    else => fail Mistake { line, message: "expected NAME = VALUE, feed MG or change PERCENT%" }
+    else => fail Mistake {
+      line,
+      message: "expected NAME = VALUE, feed MG, dose LEVEL or change PERCENT%",
+    }
   }
 
   (first, period, last): (Str, Str?, Str?) = match words[2..] {

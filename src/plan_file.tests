@@ -16,6 +16,7 @@ const full_plan = plan_with([
   "feed 20 at 0d",
   "  change\t12.5% at 1w every 1d12h",
   "feed 1e1 at 0.1d every 30m until 3d",
+  "dose 2.5 at 1h",
 ])
 
 test "reads every setting, and each form of entry" {
@@ -29,6 +30,7 @@ test "reads every setting, and each form of entry" {
       Entry { action: :feed(20.0), at: 0s },
       Entry { action: :change_water(0.125), at: 168h, period: 36h },
       Entry { action: :feed(10.0), at: 144m, period: 30m, until: 72h },
+      Entry { action: :dose(2.5), at: 1h },
     ],
     duration: 48h,
     report_every: 24h,
@@ -74,7 +76,8 @@ test "a mistake is reported with its line" {
       "duration = 42",
       "duration should be a length of time above 0, such as 12h or 1.5d, but is \"42\"",
     ),
-    ("dose 1 at 1d", "expected NAME = VALUE, feed MG or change PERCENT%"),
+    ("drain 1 at 1d", "expected NAME = VALUE, feed MG, dose LEVEL or change PERCENT%"),
+    ("dose -1 at 1d", "dose should be a number that's 0 or more, but is \"-1\""),
     ("feed -1 at 1d", "feed should be a number that's 0 or more, but is \"-1\""),
     ("change 0.25 at 1d", "change should be from 0% to 100%, but is \"0.25\""),
     ("change 101% at 1d", "change should be from 0% to 100%, but is \"101%\""),
@@ -118,6 +121,7 @@ test "the ends of each range are accepted" {
     "accuracy = 0.01",
     "duration = 1us",
     "feed 0 at 0d",
+    "dose 0 at 0d",
     "change 0% at 1d",
     "change 100% at 1d every 1d until 1d",
     "feed 1 at 1000y",

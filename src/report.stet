@@ -64,6 +64,7 @@ fn describe(action: Action) -> Text {
   match action {
     :report => ""
     :feed(nitrogen) => "feed {nitrogen}"
+    :dose(level) => "dose {level}"
     :change_water(share) => "change {printf.format_double(share * 100.0, 'g', 12)}%"
   }
 }

@@ -8,7 +8,11 @@ import ./tank { Fraction, NonNegative }
 pub type Time = Duration where it >= 0s  // since the start of the run
 pub type Period = Duration where it > 0s
 
-pub type Action = report | feed(nitrogen: NonNegative) | change_water(share: Fraction)
+pub type Action =
+  | report
+  | feed(nitrogen: NonNegative)
+  | dose(level: NonNegative)
+  | change_water(share: Fraction)
 
 // Is due at `at`, and if it has a period, again after each one, up to and including `until`.
 pub data Entry {

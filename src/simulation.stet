@@ -112,8 +112,8 @@ spec fn is_left_by_last_event(state: Audited) -> Bool {
   }
 }
 
-// These go first in the schedule, so that a report shows the water before a feeding or a water
-// change at the same moment. The run's end always has one.
+// These go first in the schedule, so that a report shows the water before any entry at the same
+// moment. The run's end always has one.
 fn report_entries(plan: Plan) -> List<Entry> {
   claim every entry in result { entry.action is :report }
 
@@ -183,15 +183,25 @@ proof fn step_ends_on_time(start_day: F64, days: F64, elapsed: F64, step: F64) {
   }
 }
 
+// A condition goes by the moment's reading, but a dose goes by what earlier lines have left.
+spec fn is_skipped(event: Event, reading: Levels, pools: Pools, volume: F64) -> Bool {
+  not calls_for(reading, event.condition)
+    or (event.action is :dose(level)
+      and (pools.ammonia / volume >= level or pools.ammonia >= level * volume))
+}
+
 // Returns none if the event is skipped.
 fn apply(plan: Plan, state: Audited, event: Event, reading: Levels) -> Audited? {
   spec today = to_days(event.at)
   claim if fails abort { identical(abort.day(), today) }
-  claim (succeeds and result is none) == not calls_for(reading, event.condition)
+  claim (succeeds and result is none)
+    == is_skipped(event, reading, state.pools, plan.kinetics.volume)
   claim if succeeds and result is some(next) {
     match event.action {
       :report => identical(next, state)
       :feed(nitrogen) => state.after_feeding(nitrogen, today) returns fed and identical(next, fed)
+      :dose(level) => state.after_dose(level, plan.kinetics.volume, today) returns dosed
+        and identical(next, dosed)
       :change_water(share) => state.after_water_change(
         share, plan.kinetics.volume, plan.fresh_water, today,
       ) returns changed and identical(next, changed)
@@ -200,10 +210,12 @@ fn apply(plan: Plan, state: Audited, event: Event, reading: Levels) -> Audited? 
 
   if not routine.is_met(event.condition, reading) { return none }
   day = to_days(event.at)
+  volume = plan.kinetics.volume
   match event.action {
     :report => state
     :feed(nitrogen) => state.after_feeding(nitrogen, day)
-    :change_water(share) =>
-      state.after_water_change(share, plan.kinetics.volume, plan.fresh_water, day)
+    :dose(level) if state.pools.needs_dose(level, volume) => state.after_dose(level, volume, day)
+    :dose(_) => none
+    :change_water(share) => state.after_water_change(share, volume, plan.fresh_water, day)
   }
 }

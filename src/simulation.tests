@@ -53,7 +53,7 @@ test "how often it reports doesn't change the answer" {
 
 type Hour = Int where 0 <= it <= 720
 type Quarters = Int where 0 <= it <= 4
-type Chore = feed(u8) | change(Quarters)
+type Chore = feed(u8) | dose(Quarters) | change(Quarters)
 
 // This keeps its own books, from what an observer sees, and doesn't look at the ledger.
 test "the tank holds its start, plus food and fresh water, minus what was drained" (
@@ -63,6 +63,7 @@ test "the tank holds its start, plus food and fresh water, minus what was draine
   for (hour, chore) in chores {
     action: Action = match chore {
       :feed(mg) => :feed(F64(mg))
+      :dose(level) => :dose(F64(level))
       :change(quarters) => :change_water(F64(quarters) / 4.0)
     }
 
@@ -77,14 +78,18 @@ test "the tank holds its start, plus food and fresh water, minus what was draine
     match event.action {
       :report => {}
       :feed(mg) => owed += mg
+      :dose(level) => {
+        expect seen[i - 1].1.ammonia < pools.ammonia == 100.0 * level
+        owed += 100.0 * level - seen[i - 1].1.ammonia
+      }
       :change_water(share) => owed += share * (525.0 - amounts(seen[i - 1].1)[..3].sum())
     }
 
-    if event.action is not :report { chores_done += 1 }
+    if event.action is :feed(_) | :change_water(_) { chores_done += 1 }
     expect amounts(pools).sum().is_near(owed, 1e-8)
   }
 
-  expect chores_done == chores.size
+  expect chores_done == chores.count(((_, chore)) => chore is not :dose(_))
 }
 
 test "a drift stops the run at that step, and not at the next report" {
@@ -163,7 +168,7 @@ test "an overflow between two events is reported when it happens" {
 }
 
 test "an event that aborts is reported at its own time" {
-  action = each(Action.feed(1e308), Action.change_water(1.0))
+  action = each(Action.feed(1e308), Action.dose(1e308), Action.change_water(1.0))
   plan = Plan {
     ..idle,
     start_aob: 8e307,
@@ -192,4 +197,24 @@ test "a skipped entry leaves the run as a report at that time would" {
   never_met = [routine.Comparison { form: :nitrate, side: :below, limit: 0.0 }]
   skipped = Entry { action: :feed(50.0), at: 24h, period: 24h, condition: never_met }
   expect history(Plan { ..cycle, entries: [skipped] }) == history(cycle)
+}
+
+// Few of these levels and volumes multiply exactly.
+test "a tank that was started at a level, or dosed to it, needs no dose to it" (
+  tenths: u8,
+  liters: u8,
+) {
+  level = F64(tenths) / 10.0 + 0.1
+  dose = Entry { action: :dose(level), at: 0s, period: 24h }
+  plan = Plan {
+    ..cycle,
+    kinetics: Kinetics { ..ordinary, volume: F64(liters) + 0.3 },
+    start_aob: 0.0,
+    start_nob: 0.0,
+    entries: [dose, dose],
+  }
+
+  (start, doses) = each((level, 0), (level / 3.0, 1))
+  seen = history(Plan { ..plan, start_water: Water { ammonia: start } })
+  expect seen.count(((event, _)) => event.action is :dose(_)) == doses
 }

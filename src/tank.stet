@@ -71,6 +71,12 @@ pub fn Pools.after_feeding(self, nitrogen: NonNegative) -> Pools {
   Pools { ..self, ammonia: @ammonia + nitrogen }
 }
 
+// Rounding can leave a tank that was filled to a level reading just under it, or one that reads the
+// level holding just too little. Either way, it's already there.
+pub fn Pools.needs_dose(self, level: NonNegative, volume: Positive) -> Bool {
+  @levels(volume).ammonia < level and @ammonia < level * volume
+}
+
 // Drains a share of the water and refills the tank. The bacteria live on surfaces, so they stay.
 pub fn Pools.after_water_change(self, share: Fraction, volume: Positive, fresh: Water) -> Pools {
   claim if has_no_negative(self) { has_no_negative(result) }

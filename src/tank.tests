@@ -16,3 +16,10 @@ test "a water change mixes in fresh water, and leaves the bacteria" {
     == Pools { ..cycling, ammonia: 162.5, nitrite: 81.25, nitrate: 425.0 }
   expect cycling.after_water_change(1.0, 100.0, tap) == Pools(100.0, tap, 3.0, 2.0)
 }
+
+test "a tank that reads a level needs no dose to it" (mg: u16) {
+  pools = Pools { ..cycling, ammonia: F64(mg) }
+  level = pools.levels(49.0).ammonia
+  expect not pools.needs_dose(level, 49.0)
+  expect pools.needs_dose(level + 1e-9, 49.0)
+}
