@@ -61,7 +61,11 @@ fn print_run(plan: Plan, style: Style, shows_events: Bool) {
       }
     })
 
-    if style is :aligned { print(report.summary(end.state, to_days(plan.duration))) }
+    if style is :aligned {
+      print(report.closing_balance(end.state, to_days(end.at)))
+      if report.verdict(end) is some(verdict) { print("\n{verdict}") }
+    }
+
     if end.has_lost_population {
       io.print_error("nitrify: {report.lost_population_warning()}")
     }

@@ -41,6 +41,8 @@ fn Check.passes(self, reading: Levels) -> Bool {
   if @is_below { reading[@form] < @limit() } else { reading[@form] > @limit() }
 }
 
+data ReadyLine { passes: SomeQuarters, at: Quarters, period: SomeQuarters, check: Check }
+
 data Bacteria {
   seed: SomeQuarters,
   max_growth: SomeQuarters,
@@ -56,6 +58,7 @@ pub data MildPlan {
   aob: Bacteria,
   nob: Bacteria,
   chores: Chores,
+  ready: ReadyLine? = none,
   duration: Hours,
   report_every: Hours,
 }
@@ -104,6 +107,10 @@ pub fn MildPlan.file(self) -> Text {
     }
 
     text += "\n"
+  }
+
+  if @ready is some(line) {
+    text += "ready after {line.passes} at {line.at}h every {line.period}h if {line.check.words()}\n"
   }
 
   text
@@ -169,8 +176,16 @@ pub fn MildPlan.rows(self) -> List<Row> {
     part(@nob.seed, 20.0),
   ]
 
-  var rows = List<Row>()
+  var rows = List<Row>(), results = List<Bool>()
   for hour in 0..=@duration {
+    if @ready is some(line) and hour >= line.at and (hour - line.at) % line.period == 0 {
+      results.push(line.check.passes(levels))
+      if results.last_items(line.passes).count(has_passed => has_passed) == line.passes {
+        rows.push(Row { hour, levels, note: "" })
+        break
+      }
+    }
+
     if hour % @report_every == 0 or hour == @duration { rows.push(Row { hour, levels, note: "" }) }
     reading = levels
     for chore in @chores.filter(listed => listed.is_due(hour)) {

@@ -1,7 +1,7 @@
 // Reads a plan from its text. Each line is a setting, `name = value`, or an entry in the schedule.
 import time
 import ./kinetics { Kinetics, Population, Yield }
-import ./routine { Comparison, Side }
+import ./routine { Comparison, PassCount, Side }
 import ./schedule { Action, Entry, Period, Time }
 import ./simulation { Plan }
 import ./solver { Accuracy }
@@ -14,6 +14,7 @@ const default_accuracy: Accuracy = 1e-6
 
 pub fn parse(text: Str) -> Plan {
   var settings = Settings { by_name: Map() }, entries = List<Entry>()
+  var ready: (Int, Entry)? = none  // with its line
   for index, whole_line in text.trim_prefix("\u{feff}").lines() {
     line = index + 1
 
@@ -27,7 +28,16 @@ pub fn parse(text: Str) -> Plan {
     if content.cut('=') is (name, some(value)) and not name.words().has("if") {
       settings.add(Value { line, name: name.trim(), text: value.trim() })
     } else if not content.is_blank() {
-      entries.push(parse_entry(line, content.words().list()))
+      entry = parse_entry(line, content.words().list())
+      if entry.action is not :test_water(_) {
+        entries.push(entry)
+      } else if entry.condition.is_empty() {
+        fail Mistake { line, message: "ready needs a condition, such as if ammonia < 0.25" }
+      } else if ready is some((earlier, _)) {
+        fail Mistake { line, message: "ready was already given on line {earlier}" }
+      } else {
+        ready = (line, entry)
+      }
     }
   }
 
@@ -42,6 +52,7 @@ pub fn parse(text: Str) -> Plan {
     start_nob: settings.required("start.nob").non_negative(),
     fresh_water: settings.water("fresh"),
     entries,
+    ready_test: ready.map(((_, entry)) => entry),
     duration: settings.required("duration").period(),
     report_every: settings.required("report_every").period(),
     tolerance: settings.required("tolerance").non_negative(),
@@ -56,19 +67,23 @@ fn parse_entry(line: Int, words: [Str]) -> Entry {
   Entry { ..entry, condition: parse_condition(line, words[position + 1..]) }
 }
 
-// Reads `feed MG`, `dose LEVEL` or `change PERCENT%`, and then `at TIME [every TIME [until TIME]]`.
+// Reads `feed MG`, `dose LEVEL`, `change PERCENT%` or `ready after N`, and then
+// `at TIME [every TIME [until TIME]]`.
 fn parse_timed_action(line: Int, words: [Str]) -> Entry {
   action: Action = match words {
     ["feed", amount, ..] => :feed(Value { line, name: "feed", text: amount }.non_negative())
     ["dose", level, ..] => :dose(Value { line, name: "dose", text: level }.non_negative())
     ["change", share, ..] => :change_water(Value { line, name: "change", text: share }.percentage())
+    ["ready", "after", count, ..] =>
+      :test_water(Value { line, name: "ready after", text: count }.pass_count())
     else => fail Mistake {
       line,
-      message: "expected NAME = VALUE, feed MG, dose LEVEL or change PERCENT%",
+      message: "expected NAME = VALUE, feed MG, dose LEVEL, change PERCENT% or ready after N",
     }
   }
 
-  (first, period, last): (Str, Str?, Str?) = match words[2..] {
+  times = if action is :test_water(_) { words[3..] } else { words[2..] }
+  (first, period, last): (Str, Str?, Str?) = match times {
     ["at", a] => (a, none, none)
     ["at", a, "every", b] => (a, b, none)
     ["at", a, "every", b, "until", c] => (a, b, c)
@@ -220,6 +235,12 @@ fn Value.percentage(self) -> Fraction {
   }
 
   fail @should_be("from 0% to 100%")
+}
+
+// A count beyond 2^56 is read as that, since no run gets through so many tests either.
+fn Value.pass_count(self) -> PassCount {
+  if @text.bytes.parse_size_clamped() is some(n) and PassCount.of(n) is some(count) { return count }
+  fail @should_be("a whole number from 1")
 }
 
 fn Value.time(self) -> Time {

@@ -16,6 +16,7 @@ const full_plan = plan_with([
   "feed 20 at 0d",
   "  change\t12.5% at 1w every 1d12h",
   "feed 1e1 at 0.1d every 30m until 3d",
+  "ready after 3 at 1d every 12h until 2d if nitrite < 0.5",
   "dose 2.5 at 1h",
 ])
 
@@ -32,6 +33,13 @@ test "reads every setting, and each form of entry" {
       Entry { action: :feed(10.0), at: 144m, period: 30m, until: 72h },
       Entry { action: :dose(2.5), at: 1h },
     ],
+    ready_test: Entry {
+      action: :test_water(3),
+      at: 24h,
+      period: 12h,
+      until: 48h,
+      condition: [Comparison { form: :nitrite, side: :below, limit: 0.5 }],
+    },
     duration: 48h,
     report_every: 24h,
     tolerance: 1e-6,
@@ -76,7 +84,23 @@ test "a mistake is reported with its line" {
       "duration = 42",
       "duration should be a length of time above 0, such as 12h or 1.5d, but is \"42\"",
     ),
-    ("drain 1 at 1d", "expected NAME = VALUE, feed MG, dose LEVEL or change PERCENT%"),
+    (
+      "drain 1 at 1d",
+      "expected NAME = VALUE, feed MG, dose LEVEL, change PERCENT% or ready after N",
+    ),
+    ("ready after 2 at 1d every 1d", "ready needs a condition, such as if ammonia < 0.25"),
+    (
+      "ready after 0 at 1d if ammonia < 1",
+      "ready after should be a whole number from 1, but is \"0\"",
+    ),
+    (
+      "ready after 1.5 at 1d if ammonia < 1",
+      "ready after should be a whole number from 1, but is \"1.5\"",
+    ),
+    (
+      "ready after 1 at 1d if ammonia < 1\nready after 1 at 9y if nitrite < 1",
+      "ready was already given on line 13",
+    ),
     ("dose -1 at 1d", "dose should be a number that's 0 or more, but is \"-1\""),
     ("feed -1 at 1d", "feed should be a number that's 0 or more, but is \"-1\""),
     ("change 0.25 at 1d", "change should be from 0% to 100%, but is \"0.25\""),
@@ -101,8 +125,14 @@ test "a mistake is reported with its line" {
 }
 
 test "an entry with a wrong, missing or extra word is refused" {
-  var words = "feed 1 at 1d every 1d until 2d".words().list()
-  position = each(0..8)
+  line = each(
+    "feed 1 at 1d every 1d until 2d",
+    "dose 1 at 1d every 1d if ammonia < 1 and nitrite > 2",
+    "ready after 2 at 1d every 1d until 2d if nitrate < 1",
+  )
+
+  var words = line.words().list()
+  position = each(0..words.size)
   match each("wrong", "missing", "extra") {
     "wrong" => words[position] = "x"
     "missing" => _ = words.remove(position)
@@ -122,6 +152,8 @@ test "the ends of each range are accepted" {
     "duration = 1us",
     "feed 0 at 0d",
     "dose 0 at 0d",
+    "ready after 1 at 0d if ammonia > 0",
+    "ready after 99999999999999999999 at 0d if ammonia > 0",
     "change 0% at 1d",
     "change 100% at 1d every 1d until 1d",
     "feed 1 at 1000y",

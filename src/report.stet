@@ -2,6 +2,7 @@
 import printf
 import ./balance { Abort, Audited }
 import ./schedule { Action, Event, to_days }
+import ./simulation { Ending }
 import ./solver { trace_mass }
 import ./tank { NonNegative, Positive, is_not_negative }
 
@@ -34,7 +35,7 @@ pub fn row(style: Style, volume: Positive, event: Event, state: Audited) -> Text
   line(style, cells, describe(event.action))
 }
 
-pub fn summary(state: Audited, day: F64) -> Text {
+pub fn closing_balance(state: Audited, day: F64) -> Text {
   ledger = state.ledger
   rows = [
     ("at the start", amount(:aligned, ledger.started, day)),
@@ -47,6 +48,15 @@ pub fn summary(state: Audited, day: F64) -> Text {
 
   lines = rows.map(((label, mg)) => "  {label.pad_end(14)} {mg.pad_start(column_width)}\n")
   "\nNitrogen balance, in mg\n{lines.join("")}"
+}
+
+// Returns none for a plan that has no `ready` line.
+pub fn verdict(end: Ending) -> Text? {
+  day = to_days(end.at).to_fixed(2)
+  match try end.verdict {
+    :ready => "ready on day {day}\n"
+    :not_ready => "not ready by day {day}\n"
+  }
 }
 
 pub fn abort_message(abort: Abort, tolerance: NonNegative) -> Text {
@@ -62,7 +72,7 @@ pub fn lost_population_warning() -> Text {
 
 fn describe(action: Action) -> Text {
   match action {
-    :report => ""
+    :report | :test_water(_) => ""
     :feed(nitrogen) => "feed {nitrogen}"
     :dose(level) => "dose {level}"
     :change_water(share) => "change {printf.format_double(share * 100.0, 'g', 12)}%"

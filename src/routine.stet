@@ -28,3 +28,35 @@ pub fn is_met(condition: [Comparison], reading: Levels) -> Bool {
     :above => reading.of(comparison.form) > comparison.limit
   })
 }
+
+pub type PassCount = Int where it >= 1
+
+// Counts the tests running that have passed. Only the proofs keep every test's result.
+pub type Streak { passes: Size = 0, pub readonly results: ProofOnly<List<Bool>> = proof_only([]) }
+  claim ends_with_passes(@results, @passes) and not ends_with_passes(@results, @passes + 1)
+
+pub spec fn ends_with_passes(results: [Bool], count: Int) -> Bool {
+  0 <= count <= results.size and every i in results.size - count..results.size { results[i] }
+}
+
+pub fn Streak.new() -> Streak {
+  claim result.results.size == 0
+
+  Streak {}
+}
+
+// Tests the water, and returns whether `needed` tests running have now passed.
+pub fn Streak.record(
+  edit self,
+  condition: [Comparison],
+  reading: Levels,
+  needed: PassCount,
+) -> Bool {
+  claim @results == old @results + [calls_for(reading, condition)]
+  claim result == ends_with_passes(@results, needed)
+
+  has_passed = is_met(condition, reading)
+  @passes = if has_passed { @passes + 1 } else { 0 }
+  @results = proof_only(@results + [has_passed])
+  @passes >= needed
+}

@@ -16,3 +16,10 @@ test "every comparison has to be true" {
   expect not is_met([above(:ammonia, 1.0), above(:nitrite, 4.0)], reading)
   expect not is_met([above(:ammonia, 0.0), above(:nitrite, 6.0)], reading)
 }
+
+test "a failed test restarts the count" {
+  var streak = Streak()
+  answers =
+    [1.0, 1.0, 0.1, 1.0, 1.0, 1.0].map(limit => streak.record([below(:ammonia, limit)], reading, 3))
+  expect answers == [false, false, false, false, false, true]
+}

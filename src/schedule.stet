@@ -2,7 +2,7 @@
 //
 // Times are whole microseconds, so a repeat never drifts, and two entries that name the same moment
 // really do tie.
-import ./routine { Comparison }
+import ./routine { Comparison, PassCount }
 import ./tank { Fraction, NonNegative }
 
 pub type Time = Duration where it >= 0s  // since the start of the run
@@ -13,6 +13,7 @@ pub type Action =
   | feed(nitrogen: NonNegative)
   | dose(level: NonNegative)
   | change_water(share: Fraction)
+  | test_water(passes_needed: PassCount)  // for `ready after`
 
 // Is due at `at`, and if it has a period, again after each one, up to and including `until`.
 pub data Entry {

@@ -1,8 +1,8 @@
 // Runs a plan from start to end: the solver between events, and the audit after everything.
 import ./balance { Abort, Audited }
 import ./kinetics { Kinetics }
-import ./routine { calls_for }
-import ./schedule { Action, Entry, Event, Period, Schedule, to_days }
+import ./routine { Streak, calls_for }
+import ./schedule { Action, Entry, Event, Period, Schedule, Time, to_days }
 import ./solver { Accuracy, Solver }
 import ./tank { Levels, NonNegative, Pools, Water }
 
@@ -13,13 +13,17 @@ pub data Plan {
   start_nob: NonNegative,
   fresh_water: Water,
   entries: List<Entry>,
+  ready_test: Entry? = none,
   duration: Period,
   report_every: Period,
   tolerance: NonNegative,
   accuracy: Accuracy,
 }
 
-pub data Ending { state: Audited, has_lost_population: Bool }
+pub type Verdict = ready | not_ready
+
+// A plan with no `ready_test` has no verdict.
+pub data Ending { state: Audited, at: Time, verdict: Verdict?, has_lost_population: Bool }
 
 // Calls `observe` with the state just after each event that happens.
 pub fn run<E>(plan: Plan, observe: fn(Event, Audited) fails E) -> Ending {
@@ -40,13 +44,13 @@ pub fn run<E>(plan: Plan, observe: fn(Event, Audited) fails E) -> Ending {
     identical(pools, Pools(plan.kinetics.volume, plan.start_water, plan.start_aob, plan.start_nob))
   }
 
-  // The schedule is the plan's, and is followed to its end.
+  // The schedule is the plan's, and is followed to its end, or until the tank is ready.
   claim Schedule.new.calls.size <= 1
   claim before Schedule.new(entries, end) {
-    end == plan.duration and identical(entries, report_entries(plan) + plan.entries)
+    end == plan.duration and identical(entries, all_entries(plan))
   }
 
-  claim if succeeds {
+  claim if succeeds and result.verdict != :ready {
     last Schedule.next returned none and apply.calls.size == Schedule.next.calls.size - 1
   }
 
@@ -72,8 +76,9 @@ pub fn run<E>(plan: Plan, observe: fn(Event, Audited) fails E) -> Ending {
   var state =
     Audited(Pools(volume, plan.start_water, plan.start_aob, plan.start_nob), plan.tolerance)
   var stepper = Solver(plan.kinetics, plan.accuracy), now = 0s
-  var reading = state.pools.levels(volume)
-  for event in Schedule(report_entries(plan) + plan.entries, plan.duration) {
+  var reading = state.pools.levels(volume), streak = Streak()
+  var verdict: Verdict? = if plan.ready_test is none { none } else { :not_ready }
+  for event in Schedule(all_entries(plan), plan.duration) {
     invariant balance.audit never failed
     invariant apply.calls.size == Schedule.next.calls.size
     invariant now == event_time(back: 1)
@@ -86,12 +91,18 @@ pub fn run<E>(plan: Plan, observe: fn(Event, Audited) fails E) -> Ending {
     // A keeper tests once and then acts, so all the entries at one moment share a reading.
     if event.at != now { reading = state.pools.levels(volume) }
     now = event.at
+    if event.action is :test_water(needed) and streak.record(event.condition, reading, needed) {
+      verdict = :ready
+      observe(Event { action: :report, at: now }, state)
+      break
+    }
+
     state = apply(plan, state, event, reading) else continue
     if event.action is not :report { stepper.restart() }
     observe(event, state)
   }
 
-  Ending { state, has_lost_population: stepper.has_lost_population }
+  Ending { state, at: now, verdict, has_lost_population: stepper.has_lost_population }
 }
 
 // The time of the schedule's latest event if `back` is 1, or of the one before it if it's 2. Before
@@ -112,8 +123,14 @@ spec fn is_left_by_last_event(state: Audited) -> Bool {
   }
 }
 
-// These go first in the schedule, so that a report shows the water before any entry at the same
-// moment. The run's end always has one.
+// This is their order at any one moment. The test is first, since nothing else happens if it ends
+// the run. Reports are next, so that they show the water before any entry.
+fn all_entries(plan: Plan) -> List<Entry> {
+  tests: List<Entry> = if plan.ready_test is some(entry) { [entry] } else { [] }
+  tests + report_entries(plan) + plan.entries
+}
+
+// The run's end always has a report.
 fn report_entries(plan: Plan) -> List<Entry> {
   claim every entry in result { entry.action is :report }
 
@@ -186,11 +203,12 @@ proof fn step_ends_on_time(start_day: F64, days: F64, elapsed: F64, step: F64) {
 // A condition goes by the moment's reading, but a dose goes by what earlier lines have left.
 spec fn is_skipped(event: Event, reading: Levels, pools: Pools, volume: F64) -> Bool {
   not calls_for(reading, event.condition)
+    or event.action is :test_water(_)
     or (event.action is :dose(level)
       and (pools.ammonia / volume >= level or pools.ammonia >= level * volume))
 }
 
-// Returns none if the event is skipped.
+// Returns none if the event is skipped, or is a test, which has no row and leaves the tank alone.
 fn apply(plan: Plan, state: Audited, event: Event, reading: Levels) -> Audited? {
   spec today = to_days(event.at)
   claim if fails abort { identical(abort.day(), today) }
@@ -199,6 +217,7 @@ fn apply(plan: Plan, state: Audited, event: Event, reading: Levels) -> Audited? 
   claim if succeeds and result is some(next) {
     match event.action {
       :report => identical(next, state)
+      :test_water(_) => false
       :feed(nitrogen) => state.after_feeding(nitrogen, today) returns fed and identical(next, fed)
       :dose(level) => state.after_dose(level, plan.kinetics.volume, today) returns dosed
         and identical(next, dosed)
@@ -213,6 +232,7 @@ fn apply(plan: Plan, state: Audited, event: Event, reading: Levels) -> Audited? 
   volume = plan.kinetics.volume
   match event.action {
     :report => state
+    :test_water(_) => none
     :feed(nitrogen) => state.after_feeding(nitrogen, day)
     :dose(level) if state.pools.needs_dose(level, volume) => state.after_dose(level, volume, day)
     :dose(_) => none

@@ -76,7 +76,7 @@ test "the tank holds its start, plus food and fresh water, minus what was draine
   seen = history(Plan { ..cycle, entries, report_every: 1h, accuracy: 1e-3, tolerance: 1e-8 })
   for i, (event, pools) in seen {
     match event.action {
-      :report => {}
+      :report | :test_water(_) => {}
       :feed(mg) => owed += mg
       :dose(level) => {
         expect seen[i - 1].1.ammonia < pools.ammonia == 100.0 * level
