@@ -1,4 +1,5 @@
 // nitrify PLAN [--csv] [--events]
+// nitrify PLAN --summary
 //
 // Simulates the nitrification cycle of a new aquarium, and prints its levels over time.
 must only panic explicitly
@@ -10,10 +11,10 @@ import ./balance { Abort }
 import ./plan_file
 import ./report { Style }
 import ./schedule { to_days }
-import ./simulation { Plan }
+import ./simulation { Ending, Plan }
 
 // The plan that's run is the one that was read, and every row is from that run's books.
-claim before simulation.run(used, _) {
+claim before simulation.run(used, _, _) {
   last plan_file.parse returned parsed and identical(used, parsed)
 }
 
@@ -23,9 +24,10 @@ claim never uses balance.Audited.new except [simulation.run]
 data Options {
   // the starting levels, rate constants and schedule, or - for standard input
   plan: cli.FileOrDash,
-  csv: Bool,     // print CSV with every digit, in place of a table
-  events: Bool,  // also print a row after each feeding, dose and water change
-}
+  csv: Bool,      // print CSV with every digit, in place of a table
+  events: Bool,   // also print a row after each feeding, dose and water change
+  summary: Bool,  // print only the verdict, the highest levels and the totals
+} where not (summary and (csv or events)), "--summary can't be used with --csv or --events"
 
 Options is cli.Cli { plan as "PLAN" }
 
@@ -66,15 +68,36 @@ fn print_run(plan: Plan, style: Style, shows_events: Bool) {
       if report.verdict(end) is some(verdict) { print("\n{verdict}") }
     }
 
-    if end.has_lost_population {
-      io.print_error("nitrify: {report.lost_population_warning()}")
-    }
+    print_warnings(end)
   })
+}
+
+fn print_summary(plan: Plan) {
+  end = simulation.run(plan, (_, _) => {}, finds_peaks: true)
+  peaks = end.peaks else panic("they were asked for")
+  io.with_stdout(print => {
+    print(report.summary(end, peaks.highest))
+    print_warnings(end)
+  })
+}
+
+fn print_warnings(end: Ending) {
+  if end.has_lost_population {
+    io.print_error("nitrify: {report.lost_population_warning()}")
+  }
+}
+
+fn print_output(plan: Plan, options: Options) {
+  if options.summary {
+    print_summary(plan)
+  } else {
+    print_run(plan, if options.csv { :csv } else { :aligned }, options.events)
+  }
 }
 
 fn run(options: Options) {
   plan = read_plan(options.plan)
-  print_run(plan, if options.csv { :csv } else { :aligned }, options.events) catch e {
+  print_output(plan, options) catch e {
     fail match e {
       Abort(abort) => Failure {
         exit: exit_for(abort),

@@ -276,7 +276,7 @@ test "so does a total in the closing balance" with scenarios {
 test "a population that starves beyond the range of a float gets a warning" with scenarios {
   name = each("aob", "nob")
   plan = plan_with(["start.{name} = 1", "{name}.decay = 1000"])
-  command = each("-", "- --csv")
+  command = each("-", "- --csv", "- --summary")
   with_tool(() => {
     outcome = run_command(command, input: plan)
     expect outcome.exit_code == 0
@@ -470,5 +470,155 @@ test "a run that aborts has no verdict, even if the tank was ready" with scenari
     expect outcome.exit_code == 4 and not outcome.stdout.contains("ready")
     expect outcome.stderr
       == "nitrify: aborted at day 1.5: the amounts or rates are too extreme to compute\n"
+  })
+}
+
+const keepers_routine: List<Str> = [
+  "duration = 56d",
+  "report_every = 4d",
+  "start.ammonia = 2",
+  "start.nitrate = 1",
+  "start.nob = 0.005",
+  "fresh.ammonia = 0.1",
+  "fresh.nitrate = 1",
+  "aob.decay = 0.05",
+  "nob.decay = 0.04",
+  "change 50% at 1d every 1d if nitrite > 5",
+  "dose 2 at 0d every 1d if ammonia < 0.25",
+  "ready after 2 at 1d every 1d if ammonia < 0.25 and nitrite < 0.25",
+]
+
+fn expect_summary(plan: Str, expected: Str) {
+  with_tool(() => {
+    expect run_command("- --summary", input: plan) == CommandResult { stdout: "{expected}\n" }
+  })
+}
+
+test "summarizes a keeper's routine" with scenarios {
+  expected = """
+    ready on day 33.00
+    highest ammonia: 2.00 mg N/L
+    highest nitrite: 6.42 mg N/L
+    highest nitrate: 18.29 mg N/L
+    feedings: 0, 0.00 mg N in all
+    doses: 16, 3132.84 mg N in all
+    water changes: 5, 250.00 liters in all
+    """
+
+  expect_summary(plan_with(keepers_routine + ["accuracy = 1e-9", "start.aob = 0.008"]), expected)
+}
+
+test "the highest levels cover the time between rows" with scenarios {
+  plan = plan_with([
+    "duration = 40d",
+    "report_every = 40d",
+    "start.ammonia = 1.5",
+    "start.nitrate = 1.005",
+    "start.aob = 0.01",
+    "start.nob = 0.005",
+    "fresh.ammonia = 0.1",
+    "fresh.nitrate = 1",
+    "aob.decay = 0.05",
+    "nob.decay = 0.04",
+    "feed 20.5 at 3d",
+    "change 25% at 40d",
+  ])
+
+  expected = """
+    highest ammonia: 1.69 mg N/L
+    highest nitrite: 1.64 mg N/L
+    highest nitrate: 2.68 mg N/L
+    feedings: 1, 20.50 mg N in all
+    doses: 0, 0.00 mg N in all
+    water changes: 1, 25.00 liters in all
+    """
+
+  expect_summary(plan, expected)
+}
+
+test "and the water between two entries at one moment" with scenarios {
+  plan = plan_with([
+    "volume = 64",
+    "duration = 10d",
+    "report_every = 10d",
+    "ready after 3 at 1d every 1d if ammonia < 0.25",
+    "feed 192 at 60h",
+    "change 75% at 60h",
+    "change 100% at 3d",
+  ])
+
+  expected = """
+    ready on day 6.00
+    highest ammonia: 3.00 mg N/L
+    highest nitrite: 0.00 mg N/L
+    highest nitrate: 0.00 mg N/L
+    feedings: 1, 192.00 mg N in all
+    doses: 0, 0.00 mg N in all
+    water changes: 2, 112.00 liters in all
+    """
+
+  expect_summary(plan, expected)
+}
+
+test "a dose that's skipped isn't counted" with scenarios {
+  plan = plan_with([
+    "volume = 64",
+    "duration = 4d",
+    "start.ammonia = 4",
+    "fresh.nitrate = 2",
+    "dose 2 at 0d every 1d",
+    "change 50% at 12h every 1d until 36h",
+  ])
+
+  expected = """
+    highest ammonia: 4.00 mg N/L
+    highest nitrite: 0.00 mg N/L
+    highest nitrate: 1.50 mg N/L
+    feedings: 0, 0.00 mg N in all
+    doses: 1, 64.00 mg N in all
+    water changes: 2, 64.00 liters in all
+    """
+
+  expect_summary(plan, expected)
+}
+
+test "a run that aborts prints no summary" with scenarios {
+  plan = plan_with(keepers_routine + ["tolerance = 0", "start.aob = 0.01"])
+  with_tool(() => {
+    outcome = run_command("- --summary", input: plan)
+    expect outcome.exit_code == 1 and outcome.stdout == "" and outcome.stderr.contains("residual")
+  })
+}
+
+test "nor does one whose highest level or total has overflowed" with scenarios {
+  (first, second) = each(
+    ("volume = 1e-300", "feed 1e10 at 2d"),
+    ("volume = 1e308", "change 100% at 1d every 1d"),
+    ("dose 1e305 at 0d every 1h", "change 100% at 0d every 1h"),
+  )
+
+  with_tool(() => {
+    expect run_command("- --summary", input: plan_with([first, second])) == CommandResult {
+      exit_code: 4,
+      stderr: "nitrify: aborted at day 2: the amounts or rates are too extreme to compute\n",
+    }
+  })
+}
+
+test "--summary is refused with --csv or --events" with scenarios {
+  other = each("--csv", "--events")
+  with_tool(() => {
+    outcome = run_command("sterile.plan --summary {other}")
+    expect outcome.exit_code == 2 and outcome.stdout == ""
+    expect outcome.stderr.contains("--summary can't be used with --csv or --events")
+  })
+}
+
+test "a mistake in a condition is reported with its line" with scenarios {
+  plan = plan_with(["dose 2 at 0d every 1d if ammonia <= 0.25"])
+  with_tool(() => {
+    expect run_command("-", input: plan) == refusal(
+      "standard input:13: the condition should be ammonia, nitrite or nitrate, then < or >, then a level, with \"and\" before any more, but is \"ammonia <= 0.25\""
+    )
   })
 }

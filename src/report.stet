@@ -1,10 +1,10 @@
-// The text of a run's output: a table to read, or CSV to plot.
+// The text of a run's output: a table to read, CSV to plot, or a summary to compare.
 import printf
 import ./balance { Abort, Audited }
 import ./schedule { Action, Event, to_days }
 import ./simulation { Ending }
 import ./solver { trace_mass }
-import ./tank { NonNegative, Positive, is_not_negative }
+import ./tank { Form, Levels, NonNegative, Positive, is_not_negative }
 
 pub type Style = aligned | csv
 
@@ -59,6 +59,26 @@ pub fn verdict(end: Ending) -> Text? {
   }
 }
 
+pub fn summary(end: Ending, highest: Levels) -> Text {
+  day = to_days(end.at)
+  var text = verdict(end) else ""
+  for form in Form.all {
+    text += "highest {form.name}: {rounded(highest.of(form), day)} mg N/L\n"
+  }
+
+  totals = [
+    ("feedings", end.tally.feedings, "mg N"),
+    ("doses", end.tally.doses, "mg N"),
+    ("water changes", end.tally.water_changes, "liters"),
+  ]
+
+  for (label, total, unit) in totals {
+    text += "{label}: {total.count}, {rounded(total.amount, day)} {unit} in all\n"
+  }
+
+  text
+}
+
 pub fn abort_message(abort: Abort, tolerance: NonNegative) -> Text {
   match abort {
     :out_of_balance(day, mg) => "aborted at day {day}: nitrogen is out of balance, with a residual of {mg} mg (tolerance {tolerance} mg)"
@@ -85,8 +105,8 @@ fn line(style: Style, cells: [Text], note: Str) -> Text {
   if note.is_empty() { "{columns}\n" } else { "{columns}  {note}\n" }
 }
 
-// Every concentration and mass is printed through this. A concentration or one of the ledger's
-// totals can overflow while the tank still passes its audit.
+// Every concentration and mass in a row or the balance is printed through this. A concentration or
+// one of the ledger's totals can overflow while the tank still passes its audit.
 fn amount(style: Style, x: F64, day: F64) -> Text {
   proved require is_not_negative(x)
 
@@ -94,6 +114,16 @@ fn amount(style: Style, x: F64, day: F64) -> Text {
 
   if not x.is_finite() { fail Abort.out_of_range(day) }
   number(style, x)
+}
+
+// The same, for an amount in the summary.
+fn rounded(x: F64, day: F64) -> Text {
+  proved require is_not_negative(x)
+
+  claim succeeds == x.is_finite()
+
+  if not x.is_finite() { fail Abort.out_of_range(day) }
+  x.to_fixed(2)
 }
 
 // CSV has every digit. The table uses an exponent for a trace, which mustn't pass for zero.

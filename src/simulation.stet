@@ -1,9 +1,11 @@
 // Runs a plan from start to end: the solver between events, and the audit after everything.
 import ./balance { Abort, Audited }
 import ./kinetics { Kinetics }
+import ./peaks { Peaks }
 import ./routine { Streak, calls_for }
 import ./schedule { Action, Entry, Event, Period, Schedule, Time, to_days }
 import ./solver { Accuracy, Solver }
+import ./tally { Tally }
 import ./tank { Levels, NonNegative, Pools, Water }
 
 pub data Plan {
@@ -22,11 +24,22 @@ pub data Plan {
 
 pub type Verdict = ready | not_ready
 
-// A plan with no `ready_test` has no verdict.
-pub data Ending { state: Audited, at: Time, verdict: Verdict?, has_lost_population: Bool }
+pub data Ending {
+  state: Audited,
+  at: Time,
+  verdict: Verdict?,  // if the plan has a `ready_test`
+  tally: Tally,
+  peaks: Peaks?,  // if they were asked for
+  has_lost_population: Bool,
+}
 
-// Calls `observe` with the state just after each event that happens.
-pub fn run<E>(plan: Plan, observe: fn(Event, Audited) fails E) -> Ending {
+// Calls `observe` with the state just after each event that happens. Finding the peaks takes extra
+// work, but doesn't change the run.
+pub fn run<E>(
+  plan: Plan,
+  observe: fn(Event, Audited) fails E,
+  finds_peaks: Bool = false,
+) -> Ending {
   // The plan's own numbers are in force from the first step to the last.
   claim before balance.audit(_, _, tolerance, _) { tolerance == plan.tolerance }
   claim before Solver.advance(stepper, _, _) {
@@ -60,7 +73,7 @@ pub fn run<E>(plan: Plan, observe: fn(Event, Audited) fails E) -> Ending {
   }
 
   // The bacteria are given the time from each event to the next.
-  claim before integrate(_, _, start_day, days) {
+  claim before integrate(_, _, _, start_day, days) {
     from = event_time(back: 2)
     identical(start_day, to_days(from)) and identical(days, to_days(event_time(back: 1) - from))
   }
@@ -70,7 +83,7 @@ pub fn run<E>(plan: Plan, observe: fn(Event, Audited) fails E) -> Ending {
     identical(used, plan) and last integrate returned grown and identical(state, grown)
   }
 
-  claim before integrate(_, state, _, _) { is_left_by_last_event(state) }
+  claim before integrate(_, _, state, _, _) { is_left_by_last_event(state) }
 
   volume = plan.kinetics.volume
   var state =
@@ -78,6 +91,8 @@ pub fn run<E>(plan: Plan, observe: fn(Event, Audited) fails E) -> Ending {
   var stepper = Solver(plan.kinetics, plan.accuracy), now = 0s
   var reading = state.pools.levels(volume), streak = Streak()
   var verdict: Verdict? = if plan.ready_test is none { none } else { :not_ready }
+  var tally = Tally {}
+  var peaks: Peaks? = if finds_peaks { Peaks(volume, state.pools) } else { none }
   for event in Schedule(all_entries(plan), plan.duration) {
     invariant balance.audit never failed
     invariant apply.calls.size == Schedule.next.calls.size
@@ -86,7 +101,7 @@ pub fn run<E>(plan: Plan, observe: fn(Event, Audited) fails E) -> Ending {
 
     prove now == event_time(back: 2)
     prove event.at == event_time(back: 1)
-    state = integrate(edit stepper, state, to_days(now), to_days(event.at - now))
+    state = integrate(edit stepper, edit peaks, state, to_days(now), to_days(event.at - now))
 
     // A keeper tests once and then acts, so all the entries at one moment share a reading.
     if event.at != now { reading = state.pools.levels(volume) }
@@ -97,12 +112,15 @@ pub fn run<E>(plan: Plan, observe: fn(Event, Audited) fails E) -> Ending {
       break
     }
 
-    state = apply(plan, state, event, reading) else continue
+    after = apply(plan, state, event, reading) else continue
+    tally.add(event.action, state.pools, after.pools, volume)
+    if edit peaks is some(found) { found.add(after.pools) }
+    state = after
     if event.action is not :report { stepper.restart() }
     observe(event, state)
   }
 
-  Ending { state, at: now, verdict, has_lost_population: stepper.has_lost_population }
+  Ending { state, at: now, verdict, tally, peaks, has_lost_population: stepper.has_lost_population }
 }
 
 // The time of the schedule's latest event if `back` is 1, or of the one before it if it's 2. Before
@@ -147,7 +165,13 @@ const day_rounding = 1e-8
 
 // Lets the bacteria work for `days`, and audits each step. Time is counted from the start of this
 // stretch, so that the short steps after an event aren't lost in rounding late in a run.
-fn integrate(edit stepper: Solver, start: Audited, start_day: F64, days: F64) -> Audited {
+fn integrate(
+  edit stepper: Solver,
+  edit peaks: Peaks?,
+  start: Audited,
+  start_day: F64,
+  days: F64,
+) -> Audited {
   claim identical(stepper.kinetics, old stepper.kinetics)
     and stepper.accuracy == old stepper.accuracy
   claim if succeeds {
@@ -182,6 +206,7 @@ fn integrate(edit stepper: Solver, start: Audited, start_day: F64, days: F64) ->
     proof step_ends_on_time(start_day, days, elapsed, progress.days)
     elapsed = if progress.days == left { days } else { elapsed + progress.days }
     state = state.after_step(progress.pools, start_day + elapsed)
+    if edit peaks is some(found) { found.add(state.pools) }
   }
 
   state
