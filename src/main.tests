@@ -622,3 +622,24 @@ test "a mistake in a condition is reported with its line" with scenarios {
     )
   })
 }
+
+// It's the spike in peaks.tests, which is over before the solver's first step ends.
+test "the highest levels cover the time within a step" with scenarios {
+  plan = plan_with([
+    "volume = 1",
+    "start.aob = 2",
+    "start.nob = 1",
+    "aob.max_growth = 1e15",
+    "aob.half_saturation = 1e6",
+    "aob.yield = 1e-6",
+    "nob.max_growth = 1e15",
+    "nob.half_saturation = 1e6",
+    "nob.yield = 1e-6",
+    "dose 4 at 1d",
+  ])
+
+  with_tool(() => {
+    expect run_command("- --summary", input: plan).stdout.lines()[1]
+      == "highest nitrite: 2.00 mg N/L"
+  })
+}

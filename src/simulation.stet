@@ -205,8 +205,11 @@ fn integrate(
     progress = stepper.advance(state.pools, left) else fail Abort.out_of_range(start_day + elapsed)
     proof step_ends_on_time(start_day, days, elapsed, progress.days)
     elapsed = if progress.days == left { days } else { elapsed + progress.days }
+    before = state.pools
     state = state.after_step(progress.pools, start_day + elapsed)
-    if edit peaks is some(found) { found.add(state.pools) }
+    if edit peaks is some(found) and not found.add_step(stepper, before, progress) {
+      fail Abort.out_of_range(start_day + elapsed)
+    }
   }
 
   state

@@ -218,3 +218,10 @@ test "a tank that was started at a level, or dosed to it, needs no dose to it" (
   seen = history(Plan { ..plan, start_water: Water { ammonia: start } })
   expect seen.count(((event, _)) => event.action is :dose(_)) == doses
 }
+
+test "finding the peaks doesn't change the run" {
+  plan = Plan { ..cycle, entries: [Entry { action: :dose(2.0), at: 12h, period: 72h }] }
+  var seen = List<(Event, Pools)>()
+  _ = run(plan, (event, state) => seen.push((event, state.pools)), finds_peaks: true)
+  expect seen == history(plan)
+}

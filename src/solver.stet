@@ -11,7 +11,7 @@ pub type Accuracy = F64 where 1e-10 <= it <= 0.01
 
 // Below this many mg/L, a concentration's error is judged against this level and not against
 // itself. Otherwise, food that's eaten as fast as it appears would keep the steps short.
-const trace_concentration = 1e-3
+pub const trace_concentration = 1e-3
 
 // Bacteria are judged against their own mass almost down to the smallest float, since the tiniest
 // seed decides when the tank will cycle.
@@ -83,6 +83,14 @@ pub fn Solver.advance(edit self, pools: Pools, max_days: F64) -> Progress? {
       return Progress { pools: end, days }
     }
   }
+}
+
+// Takes one step of just `days`. Returns none if it isn't accurate enough, or if it has stalled.
+pub fn Solver.try_advance(edit self, pools: Pools, days: F64) -> Pools? {
+  if @steps_this_second >= @max_steps_per_second { return none }
+  @count_step(days)
+  step = try try_step(@kinetics, pools, days)
+  if @error(step) <= 1.0 { step.third_order } else { none }
 }
 
 // The estimated error of each of the five amounts meets the accuracy. The floors are the ones in

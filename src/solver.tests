@@ -164,3 +164,10 @@ test "a stall is ten million steps within one second of the tank's time" {
   expect steps_allowed(0.0101) == 300
   expect Solver(ordinary, 1e-6).max_steps_per_second == 10_000_000
 }
+
+test "steps of a given length stall in the same way" {
+  var solver = Solver { kinetics: ordinary, accuracy: 1e-6, max_steps_per_second: 100 }
+  expect solver.try_advance(half_cycled, 10.0) is none
+  for _ in 0..100 { expect solver.try_advance(half_cycled, 1e-9) is not none }
+  expect solver.try_advance(half_cycled, 1e-9) is none
+}
