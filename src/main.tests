@@ -81,7 +81,7 @@ fn read_row(line: Str) -> (List<F64>, Text) {
 }
 
 fn expect_rows_of_model(plan: MildPlan) {
-  expected = plan.rows()
+  expected = plan.story().rows
   with_tool(() => {
     outcome = run_command("- --csv --events", input: plan.file())
     expect outcome.exit_code == 0 and outcome.stderr == ""
@@ -102,6 +102,33 @@ test "every row agrees with a plain model of the aquarium" (plan: MildPlan) with
 
 test "so does every row of the fastest plans that the model draws" with scenarios {
   expect_rows_of_model(plain_model.fed_hourly(each(1..=5)))
+}
+
+test "so does the summary" (plan: MildPlan) with scenarios {
+  expected = plan.story()
+  with_tool(() => {
+    lines = run_command("- --summary", input: plan.file()).stdout.lines()
+    expect lines.size == if expected.verdict is none { 6 } else { 7 }
+    if expected.verdict is some(verdict) { expect lines[0] == verdict }
+    numbers = lines.last_items(6)
+      .map(line => line.words().filter_map(word => word.trim_suffix(",").to_float()))
+    for i in 0..3 {
+      expect numbers[i][0].is_near(expected.highest[i], 0.005 + 1e-4 * expected.highest[i])
+      expect numbers[3 + i][0] == F64(expected.counts[i])
+      expect numbers[3 + i][1].is_near(expected.totals[i], 0.005 + 1e-6 * expected.totals[i])
+    }
+  })
+}
+
+test "before rounding, the highest levels are right to 0.1% at the default accuracy" (
+  plan: MildPlan,
+) {
+  end = simulation.run(plan_file.parse(plan.file(accuracy: 1e-6)), (_, _) => {}, finds_peaks: true)
+  found = (end.peaks else panic("they were asked for")).highest
+  expected = plan.story().highest
+  for i, level in [found.ammonia, found.nitrite, found.nitrate] {
+    expect level.is_near(expected[i], 1e-3 * expected[i])
+  }
 }
 
 // The tank has one population and no decay, so Monod's equation gives the exact time at which

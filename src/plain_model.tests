@@ -87,8 +87,8 @@ fn Chore.words(self) -> Text {
 }
 
 // The plan as a user would write it.
-pub fn MildPlan.file(self) -> Text {
-  var text = "volume = {@liters()}\ntolerance = 1e-9\naccuracy = 1e-9\n"
+pub fn MildPlan.file(self, accuracy: F64 = 1e-9) -> Text {
+  var text = "volume = {@liters()}\ntolerance = 1e-9\naccuracy = {accuracy}\n"
   text += "duration = {@duration}h\nreport_every = {@report_every}h\n"
   text += @aob.settings("aob") + @nob.settings("nob")
   for i, form in forms {
@@ -166,8 +166,22 @@ fn Chore.is_due(self, hour: Int) -> Bool {
 
 pub data Row { hour: Int, levels: Levels, note: Text }
 
-// The rows that the plan should print, with its events.
-pub fn MildPlan.rows(self) -> List<Row> {
+// What a plan should print. The counts and totals are of feedings, doses and water changes.
+pub data Story {
+  rows: List<Row> = [],
+  verdict: Text? = none,
+  highest: [F64; 3] = [0.0; 3],
+  counts: [Int; 3] = [0; 3],
+  totals: [F64; 3] = [0.0; 3],
+}
+
+fn Story.see(edit self, levels: Levels) {
+  for i in 0..3 { @highest[i] = max(@highest[i], levels[i]) }
+}
+
+fn in_days(hour: Int) -> Text { (F64(hour) / 24.0).to_fixed(2) }
+
+pub fn MildPlan.story(self) -> Story {
   var levels = [
     F64(@start[0]),
     F64(@start[1]),
@@ -176,34 +190,52 @@ pub fn MildPlan.rows(self) -> List<Row> {
     part(@nob.seed, 20.0),
   ]
 
-  var rows = List<Row>(), results = List<Bool>()
+  var story = Story {}, results = List<Bool>()
+  story.see(levels)
   for hour in 0..=@duration {
+    for _ in 0..(if hour == 0 { 0 } else { steps_per_hour }) {
+      levels = @after_a_step(levels)
+      story.see(levels)
+    }
+
     if @ready is some(line) and hour >= line.at and (hour - line.at) % line.period == 0 {
       results.push(line.check.passes(levels))
       if results.last_items(line.passes).count(has_passed => has_passed) == line.passes {
-        rows.push(Row { hour, levels, note: "" })
-        break
+        story.rows.push(Row { hour, levels, note: "" })
+        story.verdict = "ready on day {in_days(hour)}"
+        return story
       }
     }
 
-    if hour % @report_every == 0 or hour == @duration { rows.push(Row { hour, levels, note: "" }) }
+    if hour % @report_every == 0 or hour == @duration {
+      story.rows.push(Row { hour, levels, note: "" })
+    }
+
     reading = levels
     for chore in @chores.filter(listed => listed.is_due(hour)) {
       if not chore.checks.all(check => check.passes(reading)) { continue }
+      amount = match chore.kind {
+        :feed => part(chore.amount, 40.0)
+        :dose => (part(chore.amount, full_dose) - levels[0]) * @liters()
+        :change => part(chore.amount, @liters())
+      }
+
       match chore.kind {
-        :feed => levels[0] += part(chore.amount, 40.0) / @liters()
-        :dose if levels[0] >= part(chore.amount, full_dose) => continue
+        :feed => levels[0] += amount / @liters()
+        :dose if amount <= 0.0 => continue
         :dose => levels[0] = part(chore.amount, full_dose)
         :change => for i in 0..3 { levels[i] += part(chore.amount, F64(@fresh[i]) - levels[i]) }
       }
 
-      rows.push(Row { hour, levels, note: chore.words() })
+      story.rows.push(Row { hour, levels, note: chore.words() })
+      story.see(levels)
+      story.counts[Int(chore.kind)] += 1
+      story.totals[Int(chore.kind)] += amount
     }
-
-    for _ in 0..steps_per_hour { levels = @after_a_step(levels) }
   }
 
-  rows
+  if @ready is not none { story.verdict = "not ready by day {in_days(@duration)}" }
+  story
 }
 
 // The smallest tank, with the hungriest AOB, and up to five full feedings in every hour.
