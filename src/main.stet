@@ -76,7 +76,7 @@ fn print_summary(plan: Plan) {
   end = simulation.run(plan, (_, _) => {}, finds_peaks: true)
   peaks = end.peaks else panic("they were asked for")
   io.with_stdout(print => {
-    print(report.summary(end, peaks.highest))
+    print(report.summary(end, peaks))
     print_warnings(end)
   })
 }

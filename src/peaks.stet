@@ -1,13 +1,16 @@
 // The highest levels that a run reaches.
 import ./kinetics { Kinetics, Turnover }
 import ./solver { Progress, Solver, trace_concentration }
-import ./tank { Levels, Pools, Positive }
+import ./tank { Levels, Pools, Positive, has_no_negative, is_not_negative }
 
 // A peak inside a step may be missed by this share of it, which is a tenth of what's promised. The
 // rest is left for the solver's own error.
 const margin = 1e-4
 
 pub type Peaks { pub readonly volume: Positive, pub readonly highest: Levels }
+  claim is_not_negative(@highest.ammonia)
+    and is_not_negative(@highest.nitrite)
+    and is_not_negative(@highest.nitrate)
 
 // None of the tank's three levels is above its highest.
 pub spec fn Peaks.covers(self, pools: Pools) -> Bool {
@@ -16,17 +19,22 @@ pub spec fn Peaks.covers(self, pools: Pools) -> Bool {
     and not (pools.nitrate / @volume > @highest.nitrate)
 }
 
+pub spec fn Peaks.is_at_least(self, earlier: Peaks) -> Bool {
+  @volume == earlier.volume and every pools: Pools {
+    if earlier.covers(pools) { @covers(pools) }
+  }
+}
+
 pub fn Peaks.new(volume: Positive, start: Pools) -> Peaks {
+  proved require has_no_negative(start)
+
   claim result.volume == volume and result.covers(start)
 
   Peaks { volume, highest: start.levels(volume) }
 }
 
 pub fn Peaks.add(edit self, pools: Pools) {
-  claim @volume == old @volume and @covers(pools)
-  claim every earlier: Pools {
-    if (old self).covers(earlier) { @covers(earlier) }
-  }
+  claim @is_at_least(old self) and @covers(pools)
 
   levels = pools.levels(@volume)
   if levels.ammonia > @highest.ammonia { @highest.ammonia = levels.ammonia }
@@ -39,10 +47,7 @@ pub fn Peaks.add(edit self, pools: Pools) {
 // anything, and the run itself never sees them. Returns false if that stalls, or if no part is
 // short enough.
 pub fn Peaks.add_step(edit self, stepper: Solver, start: Pools, step: Progress) -> Bool {
-  claim @volume == old @volume and @covers(step.pools)
-  claim every earlier: Pools {
-    if (old self).covers(earlier) { @covers(earlier) }
-  }
+  claim @is_at_least(old self) and @covers(step.pools)
 
   @add(step.pools)
   var scout = copy stepper, from = start, left = step.days, days = step.days

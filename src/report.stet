@@ -1,10 +1,11 @@
 // The text of a run's output: a table to read, CSV to plot, or a summary to compare.
 import printf
 import ./balance { Abort, Audited }
+import ./peaks { Peaks }
 import ./schedule { Action, Event, to_days }
 import ./simulation { Ending }
 import ./solver { trace_mass }
-import ./tank { Form, Levels, NonNegative, Positive, is_not_negative }
+import ./tank { Form, NonNegative, Positive, is_not_negative }
 
 pub type Style = aligned | csv
 
@@ -59,11 +60,11 @@ pub fn verdict(end: Ending) -> Text? {
   }
 }
 
-pub fn summary(end: Ending, highest: Levels) -> Text {
+pub fn summary(end: Ending, peaks: Peaks) -> Text {
   day = to_days(end.at)
   var text = verdict(end) else ""
   for form in Form.all {
-    text += "highest {form.name}: {rounded(highest.of(form), day)} mg N/L\n"
+    text += "highest {form.name}: {rounded(peaks.highest.of(form), day)} mg N/L\n"
   }
 
   totals = [

@@ -56,7 +56,7 @@ pub fn Streak.record(
   claim result == ends_with_passes(@results, needed)
 
   has_passed = is_met(condition, reading)
-  @passes = if has_passed { @passes + 1 } else { 0 }
+  if has_passed { @passes += 1 } else { @passes = 0 }
   @results = proof_only(@results + [has_passed])
   @passes >= needed
 }

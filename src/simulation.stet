@@ -6,7 +6,7 @@ import ./routine { Streak, calls_for }
 import ./schedule { Action, Entry, Event, Period, Schedule, Time, to_days }
 import ./solver { Accuracy, Solver }
 import ./tally { Tally }
-import ./tank { Levels, NonNegative, Pools, Water }
+import ./tank { Levels, NonNegative, Pools, Positive, Water }
 
 pub data Plan {
   kinetics: Kinetics,
@@ -85,11 +85,41 @@ pub fn run<E>(
 
   claim before integrate(_, _, state, _, _) { is_left_by_last_event(state) }
 
+  // The water is read before the first event of each moment, and every condition then uses that.
+  claim before take_reading(state, liters, at) {
+    liters == plan.kinetics.volume
+      and at == event_time(back: 1)
+      and is_untouched_at_new_moment(state)
+  }
+
+  claim before apply(_, _, _, levels) { is_this_moments_reading(levels) }
+  claim before Streak.record(_, _, levels, _) { is_this_moments_reading(levels) }
+
+  // Each test is the one that was scheduled, and is counted with all those before it.
+  claim before Streak.record(counted, condition, _, needed) {
+    last Schedule.next returned some(event)
+      and event.action == :test_water(needed)
+      and identical(condition, event.condition)
+      and counted.results.size == Streak.record.calls.size
+  }
+
+  claim if succeeds { Streak.record.calls.size == tests_scheduled() }
+
+  // The tank is ready exactly if a test has completed the count, and nothing happens after that.
+  claim if succeeds { (result.verdict == :ready) == Streak.record returned true }
+  claim if succeeds and result.verdict == :ready { result.at == event_time(back: 1) }
+  claim before Schedule.next(_) { Streak.record never returned true }
+  claim before apply(_, _, _, _) { Streak.record never returned true }
+
+  // No state that the run has had is above its peaks.
+  claim if succeeds { (result.peaks is not none) == finds_peaks }
+  claim if succeeds { covers_every_state(result.peaks, plan.kinetics.volume) }
+
   volume = plan.kinetics.volume
   var state =
     Audited(Pools(volume, plan.start_water, plan.start_aob, plan.start_nob), plan.tolerance)
   var stepper = Solver(plan.kinetics, plan.accuracy), now = 0s
-  var reading = state.pools.levels(volume), streak = Streak()
+  var reading = take_reading(state, volume, now), streak = Streak()
   var verdict: Verdict? = if plan.ready_test is none { none } else { :not_ready }
   var tally = Tally {}
   var peaks: Peaks? = if finds_peaks { Peaks(volume, state.pools) } else { none }
@@ -98,21 +128,29 @@ pub fn run<E>(
     invariant apply.calls.size == Schedule.next.calls.size
     invariant now == event_time(back: 1)
     invariant is_left_by_last_event(state)
+    invariant reading.at == now and last take_reading returned taken and identical(reading, taken)
+    invariant streak.results.size == Streak.record.calls.size
+    invariant Streak.record.calls.size == tests_scheduled()
+    invariant Streak.record never returned true
+    invariant verdict != :ready
+    invariant (peaks is not none) == finds_peaks
+    invariant covers_every_state(peaks, volume)
 
     prove now == event_time(back: 2)
     prove event.at == event_time(back: 1)
     state = integrate(edit stepper, edit peaks, state, to_days(now), to_days(event.at - now))
 
     // A keeper tests once and then acts, so all the entries at one moment share a reading.
-    if event.at != now { reading = state.pools.levels(volume) }
     now = event.at
-    if event.action is :test_water(needed) and streak.record(event.condition, reading, needed) {
+    if reading.at != now { reading = take_reading(state, volume, now) }
+    if event.action is :test_water(needed)
+        and streak.record(event.condition, reading.levels, needed) {
       verdict = :ready
       observe(Event { action: :report, at: now }, state)
       break
     }
 
-    after = apply(plan, state, event, reading) else continue
+    after = apply(plan, state, event, reading.levels) else continue
     tally.add(event.action, state.pools, after.pools, volume)
     if edit peaks is some(found) { found.add(after.pools) }
     state = after
@@ -141,9 +179,67 @@ spec fn is_left_by_last_event(state: Audited) -> Bool {
   }
 }
 
+data Reading { at: Time, levels: Levels }
+
+fn take_reading(state: Audited, volume: Positive, at: Time) -> Reading {
+  spec pools = state.pools
+  claim result.at == at
+  claim identical(result.levels, Levels {
+    ammonia: pools.ammonia / volume,
+    nitrite: pools.nitrite / volume,
+    nitrate: pools.nitrate / volume,
+  })
+
+  Reading { at, levels: state.pools.levels(volume) }
+}
+
+// It's the starting state, or else the clock has just moved, and only the bacteria have been at
+// work.
+spec fn is_untouched_at_new_moment(state: Audited) -> Bool {
+  if Schedule.next called {
+    event_time(back: 1) != event_time(back: 2)
+      and last integrate returned grown
+      and identical(state, grown)
+  } else {
+    last Audited.new returned opened and identical(state, opened)
+  }
+}
+
+spec fn is_this_moments_reading(levels: Levels) -> Bool {
+  last take_reading returned reading
+    and reading.at == event_time(back: 1)
+    and identical(levels, reading.levels)
+}
+
+spec fn tests_scheduled() -> Int {
+  Schedule.next.calls.count(
+    call => call.result is some(some(event)) and event.action is :test_water(_)
+  )
+}
+
+// Every state comes from an audit, whether it follows a step or an entry.
+spec fn covers_every_state(peaks: Peaks?, volume: F64) -> Bool {
+  if peaks is some(found) {
+    found.volume == volume and every balance.audit returned state { found.covers(state.pools) }
+  }
+}
+
+spec fn has_only_risen(before: Peaks?, after: Peaks?) -> Bool {
+  if before is some(lower) {
+    after is some(higher) and higher.is_at_least(lower)
+  } else {
+    after is none
+  }
+}
+
 // This is their order at any one moment. The test is first, since nothing else happens if it ends
 // the run. Reports are next, so that they show the water before any entry.
 fn all_entries(plan: Plan) -> List<Entry> {
+  claim match plan.ready_test {
+    some(entry) => identical(result, [entry] + report_entries(plan) + plan.entries)
+    none => identical(result, report_entries(plan) + plan.entries)
+  }
+
   tests: List<Entry> = if plan.ready_test is some(entry) { [entry] } else { [] }
   tests + report_entries(plan) + plan.entries
 }
@@ -186,6 +282,10 @@ fn integrate(
     last Solver.advance returned some(progress) and identical(pools, progress.pools)
   }
 
+  // The peaks only rise, and cover each step.
+  claim if succeeds { has_only_risen(old peaks, peaks) }
+  claim if succeeds and peaks is some(found) { covers_every_state(peaks, found.volume) }
+
   // An abort's day is in this stretch. If it's for the balance, it's where the last step ended.
   claim if is_timed(start_day, days) and fails abort {
     start_day <= abort.day() <= start_day + days + day_rounding
@@ -199,6 +299,8 @@ fn integrate(
   var state = start, elapsed = 0.0
   while elapsed < days {
     invariant 0.0 <= elapsed
+    invariant has_only_risen(old peaks, peaks)
+    invariant if peaks is some(found) { covers_every_state(peaks, found.volume) }
     invariant balance.audit never failed
 
     left = days - elapsed
@@ -240,6 +342,11 @@ spec fn is_skipped(event: Event, reading: Levels, pools: Pools, volume: F64) -> 
 fn apply(plan: Plan, state: Audited, event: Event, reading: Levels) -> Audited? {
   spec today = to_days(event.at)
   claim if fails abort { identical(abort.day(), today) }
+  claim if succeeds { balance.audit never failed }
+  claim if succeeds {
+    every balance.audit returned audited { result is some(next) and identical(next, audited) }
+  }
+
   claim (succeeds and result is none)
     == is_skipped(event, reading, state.pools, plan.kinetics.volume)
   claim if succeeds and result is some(next) {

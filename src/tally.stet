@@ -1,10 +1,13 @@
 // Counts the entries that happened, for the summary.
 import ./schedule { Action }
-import ./tank { Pools, Positive }
+import ./tank { Pools, Positive, is_not_negative }
 
-pub data Total { count: Size = 0, amount: F64 = 0.0 }
+pub type Total { pub readonly count: Size = 0, pub readonly amount: F64 = 0.0 }
+  claim is_not_negative(@amount)
 
 fn Total.add(edit self, amount: F64) {
+  proved require is_not_negative(amount)
+
   @count += 1
   @amount += amount
 }
@@ -17,6 +20,8 @@ pub data Tally {
 }
 
 pub fn Tally.add(edit self, action: Action, before: Pools, after: Pools, volume: Positive) {
+  proved require if action is :dose(_) { after.ammonia > before.ammonia }
+
   match action {
     :report | :test_water(_) => {}
     :feed(nitrogen) => @feedings.add(nitrogen)
