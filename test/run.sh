@@ -35,7 +35,9 @@ check_run() {
     {
       for (i = 2; i <= 6; i++) if ($i !~ /^[0-9]/) fail("not an amount")
       if ($8 ~ /^feed/) owed += substr($8, 6)
+      if ($8 ~ /^dose/) owed += 100 * (substr($8, 6) - ammonia)
       if ($8 ~ /^change/) owed += 0.25 * (400 - dissolved)
+      ammonia = $2
       dissolved = 100 * ($2 + $3 + $4)
       gap = dissolved + $5 + $6 - owed
       if (gap > 1e-6 || gap < -1e-6) fail("out of balance by " gap)
@@ -55,6 +57,21 @@ echo "100,000 separate feedings, listed backward"
   plan 70d 1 0.8
   awk 'BEGIN { for (minute = 100000; minute > 0; minute--) print "feed 0.03 at " minute "m" }'
 } | check_run $((71 + 10 + 100000))
+
+# Each dose is gone within the hour, so there's one for every hour before the last test. Hourly
+# rows show check_run the water that each dose starts from.
+echo "a stiff routine that's ready after 2,000 hourly tests, and its summary"
+{
+  plan 365d 1e-9 1e6 | sed 's/^report_every.*/report_every = 1h/'
+  echo "dose 2.5 at 1h every 1h if ammonia < 0.25"
+  echo "ready after 2000 at 1h every 1h if ammonia < 0.25 and nitrite < 0.25"
+} > routine.plan
+check_run $((2001 + 11 + 1999)) < routine.plan
+"$PROGRAM" routine.plan --summary > summary
+grep -qx 'ready on day 83.33' summary
+grep -qx 'highest ammonia: 2.50 mg N/L' summary
+grep -qx 'doses: 1999, 499750.00 mg N in all' summary
+grep -qx 'water changes: 11, 275.00 liters in all' summary
 
 echo "a tolerance below rounding aborts"
 code=0
