@@ -51,4 +51,6 @@ None. The owner has settled the earlier ones, and their answers are the first si
   For ammonia and nitrite, that level is their bacteria's half-saturation if it's lower.
 - If a population falls below 1e-290 mg, floats can't say whether or when it regrows. The run goes
   on, and ends with a warning on standard error and exit code 0, with `--summary` too.
+- A peak inside a step can be missed by 0.01% of it, or by 1e-7 mg/L if that's more. If the numbers
+  are too extreme to find it, `--summary` exits with 4, even where the table would finish.
 - A run that needs ten million steps for one second in the tank has stalled, and exits with 4.

@@ -1,12 +1,13 @@
 # nitrify
 
-Simulates ammonia, nitrite, nitrate and bacteria in a new aquarium, through feedings and water
-changes. It aborts if its nitrogen accounting fails.
+Simulates ammonia, nitrite, nitrate and bacteria in a new aquarium, through feedings, doses and
+water changes, and says when it's ready for fish. It aborts if its nitrogen accounting fails.
 
     stet build                                        # writes tmp/main
     tmp/main examples/fishless.plan                   # a table, and the nitrogen balance
-    tmp/main examples/fishless.plan --events          # also a row after each feeding and change
+    tmp/main examples/fishless.plan --events          # also a row after each entry that happens
     tmp/main - --csv < examples/fishless.plan         # every digit, for plotting
+    tmp/main examples/routine.plan --summary          # only the verdict, the peaks and the totals
 
 The table begins like this. AOB are the bacteria that eat ammonia, and NOB those that eat nitrite.
 
@@ -20,7 +21,7 @@ The residual is the nitrogen in the tank minus what should be there, so it can h
 
 | Exit code | Meaning |
 |-|-|
-| 0 | The run finished. |
+| 0 | The run finished, whether or not the tank is ready. |
 | 1 | The residual passed the tolerance. Standard error has the day and the residual. |
 | 2 | The command line or the plan has a mistake, or the plan can't be read. |
 | 3 | The output couldn't be written. |
@@ -51,6 +52,43 @@ a unit, as in `30m`, `12h`, `1.5d` or `6w`.
     feed 50 at 12h every 1d               # and again each day
     change 25% at 7d every 7d until 49d   # replaces a quarter of the water, for the last time at 49d
 
+## A routine
+
+A keeper tests the water, acts on the reading, and adds fish once it passes on days running.
+[examples/routine.plan](examples/routine.plan) ends with these lines:
+
+    change 50% at 1d every 1d if nitrite > 5
+    dose 2 at 0d every 1d if ammonia < 0.25
+    ready after 2 at 1d every 1d if ammonia < 0.25 and nitrite < 0.25
+
+- **`if`** can end any entry, with comparisons joined by `and`. Each is three words: `ammonia`,
+  `nitrite` or `nitrate`, then `<` or `>`, then a level in mg/L. Equal is neither. Unless all are
+  true, the entry is skipped that time, with no row and no count. All the conditions at one moment
+  read the water before any entry at that moment, with every digit that CSV would show.
+- **`dose LEVEL`** adds the ammonia that brings the water up to LEVEL mg/L, from where earlier lines
+  left it. It's skipped if the water is already there or above. It counts as food in the balance.
+- **`ready after N`** tests the water at each of its times, and a failed test restarts the count.
+  When N tests running have passed, the run ends with one last row, and no entry at that moment
+  happens. It needs an `if`, and a plan has one such line at most. The table then ends with a
+  verdict, `ready on day 33.00` or `not ready by day 56.00`, which CSV omits.
+
+**A reading within the solver's error of a limit can fall either way,** and the rest of the run
+follows from it. If a routine matters, see whether it holds at a finer `accuracy`.
+
+`--summary` prints only this, to compare routines. The first line is there only if there's a
+verdict. It can't be used with `--csv` or `--events`.
+
+    ready on day 33.00
+    highest ammonia: 2.00 mg N/L
+    highest nitrite: 6.42 mg N/L
+    highest nitrate: 18.29 mg N/L
+    feedings: 0, 0.00 mg N in all
+    doses: 16, 3132.84 mg N in all
+    water changes: 5, 250.00 liters in all
+
+The highest levels cover the whole run, also between rows and between entries at one moment. Before
+rounding, they're right to 0.1% at the default accuracy.
+
 ## The model and the method
 
 A population of mass X, whose food has the concentration S, follows Monod's law:
@@ -61,30 +99,42 @@ A population of mass X, whose food has the concentration S, follows Monod's law:
     dead   = decay * X              becomes ammonia
 
 The solver adapts its steps to `accuracy`, stops exactly at each event, and goes back to short steps
-after a feeding or a water change. It tries an L-stable Rosenbrock step (RODAS3). If that would
+after an entry that happens. It tries an L-stable Rosenbrock step (RODAS3). If that would
 overshoot zero, or a food rises too sharply for it to follow, it's thrown away. A modified Patankar
 step (MPRK43) is then taken, which can't overshoot. Both conserve nitrogen, and nothing is clipped
 or rescaled.
 
+A step can pass over a peak, or over a whole brief spike. So for `--summary`, a step that might hide
+a new highest level is retraced in shorter ones, until none could hide more than 0.01% of it. The
+run itself stays just as it is.
+
 ## What's proved, checked and tested
 
 **Proved,** for every plan once it's been read, and with floating-point rounding:
-- No concentration or mass that's kept or printed is negative. Patankar steps, feedings and water
-  changes can't produce one, and a Rosenbrock step that has one is never used. A method's answer is
-  kept just as it was given, so nothing is clipped afterward.
+- No concentration or mass that's kept or printed is negative. Patankar steps, feedings, doses and
+  water changes can't produce one, and a Rosenbrock step that has one is never used. A method's
+  answer is kept just as it was given, so nothing is clipped afterward.
 - The ledger opens once, on the plan's tank. A feeding adds its nitrogen. A water change subtracts
   its share of what's dissolved, and adds the fresh water's ammonia, nitrite and nitrate. A step
   leaves the ledger alone.
-- Every step, feeding and water change is audited, and passes exactly when the residual against the
-  ledger is within the plan's tolerance. No row is printed from a state that hasn't passed. A failed
-  audit ends the run, and the exit code isn't 0.
+- A dose is skipped exactly when its condition fails or the water is already at its level. Otherwise
+  it raises the ammonia to that level, and the ledger gains the difference as food.
+- Every step, feeding, dose and water change is audited, and passes exactly when the residual
+  against the ledger is within the plan's tolerance. No row is printed from a state that hasn't
+  passed. A failed audit ends the run, and the exit code isn't 0.
 - An abort for the balance carries the residual, and the day of the event or of the step's end. A
   step's day is proved to within a millisecond, for the first 2,700 years.
-- A feeding or a water change can't abort a run that has 1e-7 mg of its tolerance to spare. This is
-  proved for up to 1 kg in each pool or feeding, 5 kg in the ledger, 10,000 liters, and 100 mg/L of
-  each form in the fresh water.
-- In a run that finishes, each feeding and water change happens exactly once for each time that the
-  plan gives up to its end, and they happen in order of time.
+- A feeding, a dose or a water change can't abort a run that has 1e-7 mg of its tolerance to spare.
+  This is proved for up to 1 kg in each pool or feeding, 5 kg in the ledger, 10,000 liters, and 100
+  mg/L of each form in the fresh water.
+- In a run that lasts its whole duration, each entry comes up exactly once for each time that the
+  plan gives up to its end. In any run, they come up in order of time.
+- A feeding or a water change then happens exactly when its condition is true of the water as it was
+  before any entry at that moment.
+- The verdict is "ready" exactly when N tests running have first passed, and the run goes no
+  further. That the test comes before the other entries at its moment is only tested.
+- No level at the start, at the end of a step or after an entry is above its highest. Finding a peak
+  inside a step is only tested, and so is that the highest isn't too high.
 - Each step is given the plan's rate constants, and its *estimated* error in all five amounts meets
   the plan's `accuracy`. That the estimate is any good is only tested.
 
@@ -99,5 +149,8 @@ proves that a step conserves nitrogen, or that a run finishes.
   solver, and whole runs of mild plans with a [plain model](src/plain_model.tests). Runs with
   half-saturations down to 1e-12 have [a model of their own](src/sharp_model.tests). Stiff tanks are
   also tested to take long steps.
+- That the highest levels are right to 0.1%, against the plain model and the exact heights of spikes
+  down to 1e-30 days long. The summary's counts and totals are compared with the plain model too.
 - How a water change mixes each form, the order of events at the same moment, and when rows are due.
-- The reading of plans, the text of rows, warnings and aborts, and which exit code a failure gets.
+- The reading of plans, the text of rows, verdicts, summaries, warnings and aborts, and which exit
+  code a failure gets.
