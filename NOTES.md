@@ -1,12 +1,17 @@
 # Notes
 
 ## Open questions about the spec
-None. The owner has settled the earlier ones, and their answers are the first six other rules below.
+- What should `remove 20` do when the water holds only 5 mg of ammonia? The ticket says that it takes
+  20, which would break rule 1, or rule 2 if the level were just held at zero. So it takes the 5 that
+  are there, and the balance and the summary count 5. It's still one removal, with a row labeled
+  `remove 20`, even if it finds nothing. The unused 15 don't wait for later ammonia.
+
+The owner has settled the earlier ones, and their answers are the first six other rules below.
 
 ## Rules that must always hold
 1. I never see a negative amount, and no amount was clipped to zero to spare me one.
 2. The nitrogen in my water and bacteria is what I started with, plus food and fresh water, minus
-   what I drained.
+   what I drained or removed.
 3. If that's ever off by more than my tolerance, the run stops there and tells me the time and the
    residual. It doesn't stop for less.
 4. The curves follow my rate constants, however fast one change is beside another.
@@ -17,6 +22,8 @@ None. The owner has settled the earlier ones, and their answers are the first si
    N tests running have first passed.
 8. A dose never lowers ammonia, and all that it adds is in the balance.
 9. No level that the run reaches is above its highest, before rounding.
+10. A removal leaves nitrite, nitrate and the bacteria just as they were. The balance counts just the
+    ammonia that it really took.
 
 ## Other rules that a user would notice
 - Settled: bacterial mass is the milligrams of nitrogen that the bacteria hold, so that it enters
@@ -32,11 +39,15 @@ None. The owner has settled the earlier ones, and their answers are the first si
 - A row shows the water before any entry at the same moment, and every condition at that moment
   reads that same water. The entries then happen in the order of their lines.
 - A dose is skipped if the ammonia reads its level or more, or is as near to it as a float can get.
-  So a second dose to the same level at the same moment never counts.
+  So a second dose to the same level at the same moment never counts, unless a water change or a
+  removal between them has lowered the ammonia.
 - The test that makes the tank ready ends the run with one row, even if a report was due then too.
 - A `ready` line that has fewer than N times isn't a mistake. Its verdict is "not ready".
 - N is written in digits alone, so `2.0` and `+2` are mistakes.
-- `feed 0` and `change 0%` count in the summary. A dose counts there as a dose, and not as a feeding.
+- `feed 0`, `remove 0` and `change 0%` count in the summary. A dose counts there as a dose, and not
+  as a feeding. A removal doesn't lower the totals for food, doses or drained water.
+- The balance's `- removed` line and the summary's `removals` line appear exactly when the plan has a
+  `remove` line, even one that never happens.
 - In the summary and the verdict, a number that's exactly halfway is rounded up: 0.125 is 0.13.
 - An entry at the very end still happens, and counts in the closing balance. Later ones never happen,
   and aren't a mistake, so a run can be shortened without editing its schedule.
