@@ -8,9 +8,10 @@ pub data Ledger {
   fed: F64 = 0.0,  // by feedings and doses
   refilled: F64 = 0.0,
   drained: F64 = 0.0,
+  removed: F64 = 0.0,  // by an ammonia remover
 
-  // This is `started + fed + refilled - drained`. It's kept as a running balance because those
-  // totals grow without end, and their rounding would in time be mistaken for a leak.
+  // This is `started + fed + refilled - drained - removed`. It's kept as a running balance because
+  // those totals grow without end, and their rounding would in time be mistaken for a leak.
   expected: F64,
 }
 
@@ -41,6 +42,7 @@ spec fn has_no_negative_total(ledger: Ledger) -> Bool {
     and is_not_negative(ledger.fed)
     and is_not_negative(ledger.refilled)
     and is_not_negative(ledger.drained)
+    and is_not_negative(ledger.removed)
 }
 
 // An abort gives the day. It's for the balance, with the residual, unless that has overflowed.
@@ -196,6 +198,18 @@ pub fn Audited.after_dose(self, level: NonNegative, volume: Positive, day: F64) 
 
 fn Ledger.after_food(self, nitrogen: F64) -> Ledger {
   Ledger { ..self, fed: @fed + nitrogen, expected: @expected + nitrogen }
+}
+
+// The tank and the ledger both lose what's really taken, which may be less than `capacity`.
+pub fn Audited.after_removal(self, capacity: NonNegative, day: F64) -> Audited {
+  taken = @pools.removable(capacity)
+  ledger = Ledger {
+    ..@ledger,
+    removed: @ledger.removed + taken,
+    expected: @ledger.expected - taken,
+  }
+
+  audit(Pools { ..@pools, ammonia: @pools.ammonia - taken }, ledger, @tolerance, day)
 }
 
 // The ledger's amounts come from the water that's moved. If they came from the tank's totals before

@@ -23,6 +23,13 @@ test "the ledger's totals add up over several events, with every form in the fre
     == Ledger { started: 262.5, fed: 80.0, refilled: 350.0, drained: 185.0, expected: 507.5 }
 }
 
+test "a removal takes only ammonia, and no more than is there, and the ledger counts that" {
+  (capacity, taken) = each((0.0, 0.0), (30.0, 30.0), (200.0, 200.0), (201.0, 200.0), (1e308, 200.0))
+  treated = Audited(half_cycled, 0.0).after_removal(capacity, 1.0)
+  expect treated.pools == Pools { ..half_cycled, ammonia: 200.0 - taken }
+  expect treated.ledger == Ledger { started: 262.5, removed: taken, expected: 262.5 - taken }
+}
+
 fn abort_of(change: fn() -> Audited fails Abort) -> Abort? {
   _ = change() catch abort { return abort }
   none
@@ -56,7 +63,8 @@ test "an event neither forgives a leak nor changes the tolerance" {
   leaked = Audited(half_cycled, tolerance).after_step(with_extra_nitrate(-0.5), 1.0)
   fed = leaked.after_feeding(40.0, 2.0)
   changed = leaked.after_water_change(0.5, 100.0, Water { nitrite: 1.0 }, 2.0)
-  for state in [fed, changed] {
+  emptied = leaked.after_removal(1000.0, 2.0)
+  for state in [fed, changed, emptied] {
     expect state.residual() == -0.5 and state.tolerance == tolerance
   }
 }

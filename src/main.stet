@@ -25,7 +25,7 @@ data Options {
   // the starting levels, rate constants and schedule, or - for standard input
   plan: cli.FileOrDash,
   csv: Bool,      // print CSV with every digit, in place of a table
-  events: Bool,   // also print a row after each feeding, dose and water change
+  events: Bool,   // also print a row after each feeding, dose, removal and water change
   summary: Bool,  // print only the verdict, the highest levels and the totals
 } where not (summary and (csv or events)), "--summary can't be used with --csv or --events"
 
@@ -64,7 +64,7 @@ fn print_run(plan: Plan, style: Style, shows_events: Bool) {
     })
 
     if style is :aligned {
-      print(report.closing_balance(end.state, to_days(end.at)))
+      print(report.closing_balance(end.state, to_days(end.at), plan.has_removal()))
       if report.verdict(end) is some(verdict) { print("\n{verdict}") }
     }
 

@@ -670,3 +670,155 @@ test "the highest levels cover the time within a step" with scenarios {
       == "highest nitrite: 2.00 mg N/L"
   })
 }
+
+test "a removal has a row, and a line in the closing balance" with scenarios {
+  plan = plan_with([
+    "volume = 64",
+    "duration = 3d",
+    "start.ammonia = 4",
+    "start.nitrite = 1",
+    "start.nitrate = 2",
+    "start.aob = 2",
+    "start.nob = 1",
+    "aob.max_growth = 0",
+    "nob.max_growth = 0",
+    "remove 32 at 1d every 1d until 2d",
+    "feed 16 at 36h",
+    "change 25% at 3d",
+  ])
+
+  expected = """
+            day     ammonia     nitrite     nitrate         AOB         NOB    residual
+                     mg N/L      mg N/L      mg N/L        mg N        mg N        mg N
+         0.0000      4.0000      1.0000      2.0000      2.0000      1.0000           0
+         1.0000      4.0000      1.0000      2.0000      2.0000      1.0000           0
+         1.0000      3.5000      1.0000      2.0000      2.0000      1.0000           0  remove 32
+         1.5000      3.7500      1.0000      2.0000      2.0000      1.0000           0  feed 16
+         2.0000      3.7500      1.0000      2.0000      2.0000      1.0000           0
+         2.0000      3.2500      1.0000      2.0000      2.0000      1.0000           0  remove 32
+         3.0000      3.2500      1.0000      2.0000      2.0000      1.0000           0
+         3.0000      2.4375      0.7500      1.5000      2.0000      1.0000           0  change 25%
+
+    Nitrogen balance, in mg
+      at the start      451.0000
+      + food             16.0000
+      + fresh water       0.0000
+      - drained         100.0000
+      - removed          64.0000
+      at the end        303.0000
+      residual                 0
+
+    """
+
+  with_tool(() => {
+    expect run_command("- --events", input: plan) == CommandResult { stdout: expected }
+  })
+}
+
+test "a removal goes by the moment's reading, and happens in the order of its line" with scenarios {
+  plan = plan_with([
+    "volume = 64",
+    "duration = 3d",
+    "start.ammonia = 4",
+    "start.nitrate = 8",
+    "change 50% at 1d",
+    "remove 48 at 1d every 1d if ammonia > 3",
+    "dose 1.5 at 1d",
+  ])
+
+  expected = """
+    day,ammonia_mg_l,nitrite_mg_l,nitrate_mg_l,aob_mg,nob_mg,residual_mg,event
+    0,4,0,8,0,0,0,
+    1,4,0,8,0,0,0,
+    1,2,0,4,0,0,0,change 50%
+    1,1.25,0,4,0,0,0,remove 48
+    1,1.5,0,4,0,0,0,dose 1.5
+    2,1.5,0,4,0,0,0,
+    3,1.5,0,4,0,0,0,
+
+    """
+
+  with_tool(() => {
+    expect run_command("- --csv --events", input: plan) == CommandResult { stdout: expected }
+  })
+}
+
+test "removals can make a tank ready, and then they stop" with scenarios {
+  plan = plan_with([
+    "volume = 64",
+    "duration = 10d",
+    "report_every = 2d",
+    "start.ammonia = 2",
+    "remove 16 at 0d every 1d",
+    "ready after 2 at 1d every 1d if ammonia < 1.5",
+  ])
+
+  expected = """
+            day     ammonia     nitrite     nitrate         AOB         NOB    residual
+                     mg N/L      mg N/L      mg N/L        mg N        mg N        mg N
+         0.0000      2.0000      0.0000      0.0000      0.0000      0.0000           0
+         2.0000      1.5000      0.0000      0.0000      0.0000      0.0000           0
+         4.0000      1.0000      0.0000      0.0000      0.0000      0.0000           0
+
+    Nitrogen balance, in mg
+      at the start      128.0000
+      + food              0.0000
+      + fresh water       0.0000
+      - drained           0.0000
+      - removed          64.0000
+      at the end         64.0000
+      residual                 0
+
+    ready on day 4.00
+
+    """
+
+  with_tool(() => {
+    expect run_command("-", input: plan) == CommandResult { stdout: expected }
+  })
+}
+
+// It finds 5 mg at its first time, and none at its second. The feeding after it is left whole.
+const oversized_removal = plan_with([
+  "volume = 10",
+  "start.ammonia = 0.5",
+  "start.nitrite = 3",
+  "remove 20 at 1d every 1d",
+  "feed 10 at 2d",
+])
+
+test "a removal that's too large takes what's there, and the rest is unused" with scenarios {
+  expected = """
+    day,ammonia_mg_l,nitrite_mg_l,nitrate_mg_l,aob_mg,nob_mg,residual_mg,event
+    0,0.5,3,0,0,0,0,
+    1,0.5,3,0,0,0,0,
+    1,0,3,0,0,0,0,remove 20
+    2,0,3,0,0,0,0,
+    2,0,3,0,0,0,0,remove 20
+    2,1,3,0,0,0,0,feed 10
+
+    """
+
+  with_tool(() => {
+    expect run_command("- --csv --events", input: oversized_removal)
+      == CommandResult { stdout: expected }
+    expect run_command("-", input: oversized_removal).stdout.contains("- removed           5.0000")
+  })
+}
+
+test "the balance has a line for a removal that never happens" with scenarios {
+  plan = plan_with([each("remove 8 at 1d if ammonia > 2", "remove 8 at 5d")])
+  with_tool(() => {
+    expect run_command("-", input: plan).stdout.lines().has("  - removed           0.0000")
+  })
+}
+
+test "a mistake in a removal's amount is reported with its line" with scenarios {
+  amount = each("25%", "-8")
+  plan = plan_with(["remove 8 at 0d", "remove {amount} at 1d"])
+  with_tool(() => {
+    expect run_command("-", input: plan) == refusal(
+      "standard input:14: remove should be a number that's 0 or more, but is \"{amount}\""
+    )
+  })
+}

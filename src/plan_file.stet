@@ -67,18 +67,20 @@ fn parse_entry(line: Int, words: [Str]) -> Entry {
   Entry { ..entry, condition: parse_condition(line, words[position + 1..]) }
 }
 
-// Reads `feed MG`, `dose LEVEL`, `change PERCENT%` or `ready after N`, and then
+// Reads `feed MG`, `dose LEVEL`, `remove MG`, `change PERCENT%` or `ready after N`, and then
 // `at TIME [every TIME [until TIME]]`.
 fn parse_timed_action(line: Int, words: [Str]) -> Entry {
   action: Action = match words {
     ["feed", amount, ..] => :feed(Value { line, name: "feed", text: amount }.non_negative())
     ["dose", level, ..] => :dose(Value { line, name: "dose", text: level }.non_negative())
+    ["remove", amount, ..] =>
+      :remove_ammonia(Value { line, name: "remove", text: amount }.non_negative())
     ["change", share, ..] => :change_water(Value { line, name: "change", text: share }.percentage())
     ["ready", "after", count, ..] =>
       :test_water(Value { line, name: "ready after", text: count }.pass_count())
     else => fail Mistake {
       line,
-      message: "expected NAME = VALUE, feed MG, dose LEVEL, change PERCENT% or ready after N",
+      message: "expected NAME = VALUE, feed MG, dose LEVEL, remove MG, change PERCENT% or ready after N",
     }
   }
 

@@ -18,6 +18,7 @@ const full_plan = plan_with([
   "feed 1e1 at 0.1d every 30m until 3d",
   "ready after 3 at 1d every 12h until 2d if nitrite < 0.5",
   "dose 2.5 at 1h",
+  "remove 7.5 at 2h",
 ])
 
 test "reads every setting, and each form of entry" {
@@ -32,6 +33,7 @@ test "reads every setting, and each form of entry" {
       Entry { action: :change_water(0.125), at: 168h, period: 36h },
       Entry { action: :feed(10.0), at: 144m, period: 30m, until: 72h },
       Entry { action: :dose(2.5), at: 1h },
+      Entry { action: :remove_ammonia(7.5), at: 2h },
     ],
     ready_test: Entry {
       action: :test_water(3),
@@ -86,7 +88,7 @@ test "a mistake is reported with its line" {
     ),
     (
       "drain 1 at 1d",
-      "expected NAME = VALUE, feed MG, dose LEVEL, change PERCENT% or ready after N",
+      "expected NAME = VALUE, feed MG, dose LEVEL, remove MG, change PERCENT% or ready after N",
     ),
     ("ready after 2 at 1d every 1d", "ready needs a condition, such as if ammonia < 0.25"),
     (
@@ -103,6 +105,9 @@ test "a mistake is reported with its line" {
     ),
     ("dose -1 at 1d", "dose should be a number that's 0 or more, but is \"-1\""),
     ("feed -1 at 1d", "feed should be a number that's 0 or more, but is \"-1\""),
+    ("remove -8 at 1d", "remove should be a number that's 0 or more, but is \"-8\""),
+    ("remove 25% at 1d", "remove should be a number that's 0 or more, but is \"25%\""),
+    ("remove 1e-400 at 1d", "remove is too small to tell from 0, at \"1e-400\""),
     ("change 0.25 at 1d", "change should be from 0% to 100%, but is \"0.25\""),
     ("change 101% at 1d", "change should be from 0% to 100%, but is \"101%\""),
     ("feed 1 at 1d until 2d", "expected at TIME [every TIME [until TIME]] after the amount"),
@@ -128,6 +133,7 @@ test "an entry with a wrong, missing or extra word is refused" {
   line = each(
     "feed 1 at 1d every 1d until 2d",
     "dose 1 at 1d every 1d if ammonia < 1 and nitrite > 2",
+    "remove 20 at 1d every 1d until 2d if ammonia > 0.5",
     "ready after 2 at 1d every 1d until 2d if nitrate < 1",
   )
 
@@ -152,6 +158,7 @@ test "the ends of each range are accepted" {
     "duration = 1us",
     "feed 0 at 0d",
     "dose 0 at 0d",
+    "remove 0 at 0d",
     "ready after 1 at 0d if ammonia > 0",
     "ready after 99999999999999999999 at 0d if ammonia > 0",
     "change 0% at 1d",

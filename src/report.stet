@@ -36,16 +36,21 @@ pub fn row(style: Style, volume: Positive, event: Event, state: Audited) -> Text
   line(style, cells, describe(event.action))
 }
 
-pub fn closing_balance(state: Audited, day: F64) -> Text {
+pub fn closing_balance(state: Audited, day: F64, shows_removed: Bool) -> Text {
   ledger = state.ledger
-  rows = [
+  var rows: List<(Str, Text)> = [
     ("at the start", amount(:aligned, ledger.started, day)),
     ("+ food", amount(:aligned, ledger.fed, day)),
     ("+ fresh water", amount(:aligned, ledger.refilled, day)),
     ("- drained", amount(:aligned, ledger.drained, day)),
-    ("at the end", amount(:aligned, state.pools.total(), day)),
-    ("residual", residual(:aligned, state.residual())),
   ]
+
+  if shows_removed {
+    rows.push(("- removed", amount(:aligned, ledger.removed, day)))
+  }
+
+  rows.push(("at the end", amount(:aligned, state.pools.total(), day)))
+  rows.push(("residual", residual(:aligned, state.residual())))
 
   lines = rows.map(((label, mg)) => "  {label.pad_end(14)} {mg.pad_start(column_width)}\n")
   "\nNitrogen balance, in mg\n{lines.join("")}"
@@ -96,6 +101,7 @@ fn describe(action: Action) -> Text {
     :report | :test_water(_) => ""
     :feed(nitrogen) => "feed {nitrogen}"
     :dose(level) => "dose {level}"
+    :remove_ammonia(capacity) => "remove {capacity}"
     :change_water(share) => "change {printf.format_double(share * 100.0, 'g', 12)}%"
   }
 }

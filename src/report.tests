@@ -16,7 +16,7 @@ test "a row has concentrations for the water, and masses for the bacteria" {
 
 test "the closing balance counts the bacteria, and shows the residual" {
   state = Audited(half_cycled, 1.0).after_step(Pools { ..half_cycled, nitrate: 9.75 }, 1.0)
-  expect closing_balance(state, 1.0)
+  expect closing_balance(state, 1.0, shows_removed: false)
     .ends_with("  at the end        262.2500\n  residual          -2.5e-01\n")
 }
 

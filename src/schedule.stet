@@ -12,6 +12,7 @@ pub type Action =
   | report
   | feed(nitrogen: NonNegative)
   | dose(level: NonNegative)
+  | remove_ammonia(capacity: NonNegative)
   | change_water(share: Fraction)
   | test_water(passes_needed: PassCount)  // for `ready after`
 

@@ -22,6 +22,8 @@ pub data Plan {
   accuracy: Accuracy,
 }
 
+pub fn Plan.has_removal(self) -> Bool { @entries.any(entry => entry.action is :remove_ammonia(_)) }
+
 pub type Verdict = ready | not_ready
 
 pub data Ending {
@@ -356,6 +358,8 @@ fn apply(plan: Plan, state: Audited, event: Event, reading: Levels) -> Audited? 
       :feed(nitrogen) => state.after_feeding(nitrogen, today) returns fed and identical(next, fed)
       :dose(level) => state.after_dose(level, plan.kinetics.volume, today) returns dosed
         and identical(next, dosed)
+      :remove_ammonia(capacity) =>
+        state.after_removal(capacity, today) returns treated and identical(next, treated)
       :change_water(share) => state.after_water_change(
         share, plan.kinetics.volume, plan.fresh_water, today,
       ) returns changed and identical(next, changed)
@@ -371,6 +375,7 @@ fn apply(plan: Plan, state: Audited, event: Event, reading: Levels) -> Audited? 
     :feed(nitrogen) => state.after_feeding(nitrogen, day)
     :dose(level) if state.pools.needs_dose(level, volume) => state.after_dose(level, volume, day)
     :dose(_) => none
+    :remove_ammonia(capacity) => state.after_removal(capacity, day)
     :change_water(share) => state.after_water_change(share, volume, plan.fresh_water, day)
   }
 }

@@ -53,10 +53,10 @@ test "how often it reports doesn't change the answer" {
 
 type Hour = Int where 0 <= it <= 720
 type Quarters = Int where 0 <= it <= 4
-type Chore = feed(u8) | dose(Quarters) | change(Quarters)
+type Chore = feed(u8) | dose(Quarters) | remove(u8) | change(Quarters)
 
 // This keeps its own books, from what an observer sees, and doesn't look at the ledger.
-test "the tank holds its start, plus food and fresh water, minus what was drained" (
+test "the tank holds its start, plus food and fresh water, minus what was taken out" (
   chores: List<(Hour, Chore)>,
 ) {
   var entries = List<Entry>()
@@ -64,6 +64,7 @@ test "the tank holds its start, plus food and fresh water, minus what was draine
     action: Action = match chore {
       :feed(mg) => :feed(F64(mg))
       :dose(level) => :dose(F64(level))
+      :remove(mg) => :remove_ammonia(F64(mg))
       :change(quarters) => :change_water(F64(quarters) / 4.0)
     }
 
@@ -82,10 +83,15 @@ test "the tank holds its start, plus food and fresh water, minus what was draine
         expect seen[i - 1].1.ammonia < pools.ammonia == 100.0 * level
         owed += 100.0 * level - seen[i - 1].1.ammonia
       }
+      :remove_ammonia(mg) => {
+        before = seen[i - 1].1
+        expect pools == Pools { ..before, ammonia: max(before.ammonia - mg, 0.0) }
+        owed -= before.ammonia - pools.ammonia
+      }
       :change_water(share) => owed += share * (525.0 - amounts(seen[i - 1].1)[..3].sum())
     }
 
-    if event.action is :feed(_) | :change_water(_) { chores_done += 1 }
+    if event.action is :feed(_) | :remove_ammonia(_) | :change_water(_) { chores_done += 1 }
     expect amounts(pools).sum().is_near(owed, 1e-8)
   }
 

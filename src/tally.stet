@@ -23,7 +23,7 @@ pub fn Tally.add(edit self, action: Action, before: Pools, after: Pools, volume:
   proved require if action is :dose(_) { after.ammonia > before.ammonia }
 
   match action {
-    :report | :test_water(_) => {}
+    :report | :test_water(_) | :remove_ammonia(_) => {}
     :feed(nitrogen) => @feedings.add(nitrogen)
     :dose(_) => @doses.add(after.ammonia - before.ammonia)
     :change_water(share) => @water_changes.add(share * volume)

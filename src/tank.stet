@@ -1,4 +1,4 @@
-// Where a tank's nitrogen is, and how feedings and water changes move it.
+// Where a tank's nitrogen is, and how feedings, removals and water changes move it.
 
 pub type NonNegative = F64 where 0.0 <= it <= F64.max_value()
 pub type Positive = F64 where 0.0 < it <= F64.max_value()
@@ -76,6 +76,9 @@ pub fn Pools.after_feeding(self, nitrogen: NonNegative) -> Pools {
 pub fn Pools.needs_dose(self, level: NonNegative, volume: Positive) -> Bool {
   @levels(volume).ammonia < level and @ammonia < level * volume
 }
+
+// The milligrams that a remover good for `capacity` takes out. It can't take more than is there.
+pub fn Pools.removable(self, capacity: NonNegative) -> F64 { min(capacity, @ammonia) }
 
 // Drains a share of the water and refills the tank. The bacteria live on surfaces, so they stay.
 pub fn Pools.after_water_change(self, share: Fraction, volume: Positive, fresh: Water) -> Pools {
