@@ -76,7 +76,7 @@ fn print_summary(plan: Plan) {
   end = simulation.run(plan, (_, _) => {}, finds_peaks: true)
   peaks = end.peaks else panic("they were asked for")
   io.with_stdout(print => {
-    print(report.summary(end, peaks))
+    print(report.summary(end, peaks, plan.has_removal()))
     print_warnings(end)
   })
 }

@@ -822,3 +822,90 @@ test "a mistake in a removal's amount is reported with its line" with scenarios 
     )
   })
 }
+
+test "summarizes a routine that uses a remover" with scenarios {
+  plan = plan_with([
+    "duration = 60d",
+    "report_every = 10d",
+    "accuracy = 1e-9",
+    "start.nitrate = 1",
+    "start.aob = 0.01",
+    "start.nob = 0.005",
+    "fresh.nitrate = 1",
+    "aob.decay = 0.05",
+    "nob.decay = 0.04",
+    "feed 18 at 12h every 1d",
+    "remove 20 at 1d every 1d if ammonia > 0.5",
+    "change 25% at 7d every 7d",
+  ])
+
+  expected = """
+    highest ammonia: 0.67 mg N/L
+    highest nitrite: 2.27 mg N/L
+    highest nitrate: 4.69 mg N/L
+    feedings: 60, 1080.00 mg N in all
+    doses: 0, 0.00 mg N in all
+    water changes: 8, 200.00 liters in all
+    removals: 15, 300.00 mg N in all
+    """
+
+  expect_summary(plan, expected)
+}
+
+test "a removal of 0 is counted, and none lowers the food or the highest ammonia" with scenarios {
+  plan = plan_with([
+    "volume = 64",
+    "start.ammonia = 1",
+    "feed 128 at 1d",
+    "remove 96.5 at 1d",
+    "remove 0 at 2d",
+  ])
+
+  expected = """
+    highest ammonia: 3.00 mg N/L
+    highest nitrite: 0.00 mg N/L
+    highest nitrate: 0.00 mg N/L
+    feedings: 1, 128.00 mg N in all
+    doses: 0, 0.00 mg N in all
+    water changes: 0, 0.00 liters in all
+    removals: 2, 96.50 mg N in all
+    """
+
+  expect_summary(plan, expected)
+}
+
+test "the summary has a line for removals that never happen" with scenarios {
+  plan = plan_with([
+    "volume = 64",
+    "start.ammonia = 1",
+    "remove 8 at 1d if ammonia > 2",
+    "remove 8 at 5d",
+  ])
+
+  expected = """
+    highest ammonia: 1.00 mg N/L
+    highest nitrite: 0.00 mg N/L
+    highest nitrate: 0.00 mg N/L
+    feedings: 0, 0.00 mg N in all
+    doses: 0, 0.00 mg N in all
+    water changes: 0, 0.00 liters in all
+    removals: 0, 0.00 mg N in all
+    """
+
+  expect_summary(plan, expected)
+}
+
+// Floats near 1e16 are 2 apart, so the second tank's ammonia doesn't show what was taken.
+test "the summary counts what the removals took, as the balance does" with scenarios {
+  (plan, line) = each(
+    (oversized_removal, "removals: 2, 5.00 mg N in all"),
+    (
+      plan_with(["volume = 1", "start.ammonia = 1e16", "tolerance = 4", "remove 0.125 at 1d"]),
+      "removals: 1, 0.13 mg N in all",
+    ),
+  )
+
+  with_tool(() => {
+    expect run_command("- --summary", input: plan).stdout.ends_with("\n{line}\n")
+  })
+}

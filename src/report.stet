@@ -5,6 +5,7 @@ import ./peaks { Peaks }
 import ./schedule { Action, Event, to_days }
 import ./simulation { Ending }
 import ./solver { trace_mass }
+import ./tally { Total }
 import ./tank { Form, NonNegative, Positive, is_not_negative }
 
 pub type Style = aligned | csv
@@ -65,19 +66,20 @@ pub fn verdict(end: Ending) -> Text? {
   }
 }
 
-pub fn summary(end: Ending, peaks: Peaks) -> Text {
+pub fn summary(end: Ending, peaks: Peaks, shows_removals: Bool) -> Text {
   day = to_days(end.at)
   var text = verdict(end) else ""
   for form in Form.all {
     text += "highest {form.name}: {rounded(peaks.highest.of(form), day)} mg N/L\n"
   }
 
-  totals = [
+  var totals: List<(Str, Total, Str)> = [
     ("feedings", end.tally.feedings, "mg N"),
     ("doses", end.tally.doses, "mg N"),
     ("water changes", end.tally.water_changes, "liters"),
   ]
 
+  if shows_removals { totals.push(("removals", end.tally.removals, "mg N")) }
   for (label, total, unit) in totals {
     text += "{label}: {total.count}, {rounded(total.amount, day)} {unit} in all\n"
   }

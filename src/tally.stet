@@ -17,15 +17,18 @@ pub data Tally {
   feedings: Total = Total {},
   doses: Total = Total {},
   water_changes: Total = Total {},
+  removals: Total = Total {},
 }
 
 pub fn Tally.add(edit self, action: Action, before: Pools, after: Pools, volume: Positive) {
+  proved require is_not_negative(before.ammonia)
   proved require if action is :dose(_) { after.ammonia > before.ammonia }
 
   match action {
-    :report | :test_water(_) | :remove_ammonia(_) => {}
+    :report | :test_water(_) => {}
     :feed(nitrogen) => @feedings.add(nitrogen)
     :dose(_) => @doses.add(after.ammonia - before.ammonia)
+    :remove_ammonia(capacity) => @removals.add(before.removable(capacity))
     :change_water(share) => @water_changes.add(share * volume)
   }
 }
