@@ -108,12 +108,16 @@ test "so does the summary" (plan: MildPlan) with scenarios {
   expected = plan.story()
   with_tool(() => {
     lines = run_command("- --summary", input: plan.file()).stdout.lines()
-    expect lines.size == if expected.verdict is none { 6 } else { 7 }
+    figures = 3 + plan.totals_shown()
+    expect lines.size == if expected.verdict is none { figures } else { figures + 1 }
     if expected.verdict is some(verdict) { expect lines[0] == verdict }
-    numbers = lines.last_items(6)
+    numbers = lines.last_items(figures)
       .map(line => line.words().filter_map(word => word.trim_suffix(",").to_float()))
     for i in 0..3 {
       expect numbers[i][0].is_near(expected.highest[i], 0.005 + 1e-4 * expected.highest[i])
+    }
+
+    for i in 0..plan.totals_shown() {
       expect numbers[3 + i][0] == F64(expected.counts[i])
       expect numbers[3 + i][1].is_near(expected.totals[i], 0.005 + 1e-6 * expected.totals[i])
     }

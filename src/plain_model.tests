@@ -7,9 +7,9 @@ type SomeQuarters = Int where 1 <= it <= 3
 type Hour = Int where 0 <= it <= 30
 type Hours = Int where 1 <= it <= 24
 
-// A chore's amount is in quarters: of 40 mg for a feeding, of `full_dose` for a dose, and of the
-// water for a change.
-type Kind = feed | dose | change
+// A chore's amount is in quarters: of 40 mg for a feeding, of `full_dose` for a dose, of the water
+// for a change, and of 160 mg for a removal, which is often more than the tank has.
+type Kind = feed | dose | change | remove
 
 data Chore {
   kind: Kind,
@@ -83,6 +83,7 @@ fn Chore.words(self) -> Text {
     :feed => "feed {@amount * 10}"
     :dose => "dose {part(@amount, full_dose)}"
     :change => "change {@amount * 25}%"
+    :remove => "remove {@amount * 40}"
   }
 }
 
@@ -166,13 +167,18 @@ fn Chore.is_due(self, hour: Int) -> Bool {
 
 pub data Row { hour: Int, levels: Levels, note: Text }
 
-// What a plan should print. The counts and totals are of feedings, doses and water changes.
+// What a plan should print. The counts and totals are in the order of Kind.
 pub data Story {
   rows: List<Row> = [],
   verdict: Text? = none,
   highest: [F64; 3] = [0.0; 3],
-  counts: [Int; 3] = [0; 3],
-  totals: [F64; 3] = [0.0; 3],
+  counts: [Int; 4] = [0; 4],
+  totals: [F64; 4] = [0.0; 4],
+}
+
+// The summary only has a total for removals if the plan has one.
+pub fn MildPlan.totals_shown(self) -> Int {
+  if @chores.any(chore => chore.kind is :remove) { 4 } else { 3 }
 }
 
 fn Story.see(edit self, levels: Levels) {
@@ -218,6 +224,7 @@ pub fn MildPlan.story(self) -> Story {
         :feed => part(chore.amount, 40.0)
         :dose => (part(chore.amount, full_dose) - levels[0]) * @liters()
         :change => part(chore.amount, @liters())
+        :remove => min(part(chore.amount, 160.0), levels[0] * @liters())
       }
 
       match chore.kind {
@@ -225,6 +232,7 @@ pub fn MildPlan.story(self) -> Story {
         :dose if amount <= 0.0 => continue
         :dose => levels[0] = part(chore.amount, full_dose)
         :change => for i in 0..3 { levels[i] += part(chore.amount, F64(@fresh[i]) - levels[i]) }
+        :remove => levels[0] = max(levels[0] - part(chore.amount, 160.0) / @liters(), 0.0)
       }
 
       story.rows.push(Row { hour, levels, note: chore.words() })
