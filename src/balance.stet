@@ -59,6 +59,11 @@ spec fn with_food(ledger: Ledger, nitrogen: F64) -> Ledger {
   Ledger { ..ledger, fed: ledger.fed + nitrogen, expected: ledger.expected + nitrogen }
 }
 
+// A removal takes its nitrogen from the balance, and lowers none of the other totals.
+spec fn with_removal(ledger: Ledger, nitrogen: F64) -> Ledger {
+  Ledger { ..ledger, removed: ledger.removed + nitrogen, expected: ledger.expected - nitrogen }
+}
+
 // A water change takes its share of all that's dissolved, and brings in all that's in as many
 // liters of fresh water.
 spec fn with_water_change(
@@ -202,6 +207,26 @@ fn Ledger.after_food(self, nitrogen: F64) -> Ledger {
 
 // The tank and the ledger both lose what's really taken, which may be less than `capacity`.
 pub fn Audited.after_removal(self, capacity: NonNegative, day: F64) -> Audited {
+  spec due = min(capacity, @pools.ammonia)
+  spec treated = Pools { ..@pools, ammonia: @pools.ammonia - due }
+  spec books = with_removal(@ledger, due)
+  claim succeeds == (unaccounted(treated, books).abs() <= @tolerance)
+  claim if succeeds {
+    identical(result.pools, treated) and identical(result.ledger, books)
+  }
+
+  claim if succeeds { result.tolerance == @tolerance }
+  claim if fails abort { reports(abort, day, unaccounted(treated, books)) }
+
+  // A removal never raises ammonia or overdraws it, and touches nothing else in the tank.
+  claim if succeeds { 0.0 <= result.pools.ammonia <= @pools.ammonia }
+  claim if succeeds {
+    identical(Pools { ..result.pools, ammonia: @pools.ammonia }, @pools)
+  }
+
+  // Only rounding can make a removal abort a run, however large it is.
+  claim if is_aquarium_sized(self) and has_room_for_rounding(self) { succeeds }
+
   taken = @pools.removable(capacity)
   ledger = Ledger {
     ..@ledger,
