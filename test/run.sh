@@ -36,6 +36,10 @@ check_run() {
       for (i = 2; i <= 6; i++) if ($i !~ /^[0-9]/) fail("not an amount")
       if ($8 ~ /^feed/) owed += substr($8, 6)
       if ($8 ~ /^dose/) owed += 100 * (substr($8, 6) - ammonia)
+      if ($8 ~ /^remove/) {
+        capacity = substr($8, 8) + 0
+        owed -= (capacity < 100 * ammonia ? capacity : 100 * ammonia)
+      }
       if ($8 ~ /^change/) owed += 0.25 * (400 - dissolved)
       ammonia = $2
       dissolved = 100 * ($2 + $3 + $4)
@@ -72,6 +76,17 @@ grep -qx 'ready on day 83.33' summary
 grep -qx 'highest ammonia: 2.50 mg N/L' summary
 grep -qx 'doses: 1999, 499750.00 mg N in all' summary
 grep -qx 'water changes: 11, 275.00 liters in all' summary
+
+# A sachet is more than a day's food. The first few find enough ammonia, and the rest run out. Each
+# comes just after a daily row, which shows check_run the water that it starts from.
+echo "ten years with a remover, and a stiff year in which it finds next to nothing"
+removals="feed 25 at 6h every 12h
+remove 80 at 1d every 1d"
+{ plan 3650d 1 0.8; echo "$removals"; } | check_run $((3651 + 521 + 7300 + 3650))
+{ plan 365d 1e-9 1e6; echo "$removals"; } > removals.plan
+check_run $((366 + 52 + 730 + 365)) < removals.plan
+"$PROGRAM" removals.plan --summary > summary
+grep -qx 'removals: 365, 0.00 mg N in all' summary
 
 echo "a tolerance below rounding aborts"
 code=0
