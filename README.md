@@ -1,7 +1,8 @@
 # nitrify
 
-Simulates ammonia, nitrite, nitrate and bacteria in a new aquarium, through feedings, doses and
-water changes, and says when it's ready for fish. It aborts if its nitrogen accounting fails.
+Simulates ammonia, nitrite, nitrate and bacteria in a new aquarium, through feedings, doses,
+ammonia removals and water changes, and says when it's ready for fish. It aborts if its nitrogen
+accounting fails.
 
     stet build                                        # writes tmp/main
     tmp/main examples/fishless.plan                   # a table, and the nitrogen balance
@@ -51,6 +52,7 @@ a unit, as in `30m`, `12h`, `1.5d` or `6w`.
     feed 50 at 12h                        # adds 50 mg of ammonia nitrogen, once
     feed 50 at 12h every 1d               # and again each day
     change 25% at 7d every 7d until 49d   # replaces a quarter of the water, for the last time at 49d
+    remove 20 at 1d every 1d              # takes 20 mg of ammonia nitrogen out, each day
 
 ## A routine
 
@@ -89,6 +91,22 @@ verdict. It can't be used with `--csv` or `--events`.
 The highest levels cover the whole run, also between rows and between entries at one moment. Before
 rounding, they're right to 0.1% at the default accuracy.
 
+## An ammonia remover
+
+    remove 20 at 1d every 1d if ammonia > 0.5
+
+`remove MG` takes MG milligrams of ammonia nitrogen out of the water, at once and for good, and
+leaves nitrite, nitrate and the bacteria as they were. **If the water holds less, it takes what's
+there,** and the rest of the sachet is wasted. Its `--events` row still says `remove 20`, and it
+counts as one removal, even if it finds nothing.
+
+A plan with a `remove` line, even one that never happens, gets one more line in the closing balance
+and one at the end of the summary. Both give the milligrams that were really taken.
+
+      - removed         300.0000
+
+    removals: 15, 300.00 mg N in all
+
 ## The model and the method
 
 A population of mass X, whose food has the concentration S, follows Monod's law:
@@ -111,26 +129,29 @@ run itself stays just as it is.
 ## What's proved, checked and tested
 
 **Proved,** for every plan once it's been read, and with floating-point rounding:
-- No concentration or mass that's kept or printed is negative. Patankar steps, feedings, doses and
-  water changes can't produce one, and a Rosenbrock step that has one is never used. A method's
-  answer is kept just as it was given, so nothing is clipped afterward.
+- No concentration or mass that's kept or printed is negative. Patankar steps, feedings, doses,
+  removals and water changes can't produce one, and a Rosenbrock step that has one is never used. A
+  method's answer is kept just as it was given, so nothing is clipped afterward.
 - The ledger opens once, on the plan's tank. A feeding adds its nitrogen. A water change subtracts
   its share of what's dissolved, and adds the fresh water's ammonia, nitrite and nitrate. A step
   leaves the ledger alone.
 - A dose is skipped exactly when its condition fails or the water is already at its level. Otherwise
   it raises the ammonia to that level, and the ledger gains the difference as food.
-- Every step, feeding, dose and water change is audited, and passes exactly when the residual
-  against the ledger is within the plan's tolerance. No row is printed from a state that hasn't
-  passed. A failed audit ends the run, and the exit code isn't 0.
+- A removal takes its amount of ammonia, or all that's there if that's less, and the ledger counts
+  just that as removed. Nitrite, nitrate, the bacteria and the ledger's totals for food, fresh water
+  and drained water stay exactly as they were.
+- Every step, feeding, dose, removal and water change is audited, and passes exactly when the
+  residual against the ledger is within the plan's tolerance. No row is printed from a state that
+  hasn't passed. A failed audit ends the run, and the exit code isn't 0.
 - An abort for the balance carries the residual, and the day of the event or of the step's end. A
   step's day is proved to within a millisecond, for the first 2,700 years.
-- A feeding, a dose or a water change can't abort a run that has 1e-7 mg of its tolerance to spare.
-  This is proved for up to 1 kg in each pool or feeding, 5 kg in the ledger, 10,000 liters, and 100
-  mg/L of each form in the fresh water.
+- A feeding, a dose, a removal or a water change can't abort a run that has 1e-7 mg of its tolerance
+  to spare. This is proved for up to 1 kg in each pool or feeding, 5 kg in the ledger, 10,000
+  liters, and 100 mg/L of each form in the fresh water, and for a removal of any size.
 - In a run that lasts its whole duration, each entry comes up exactly once for each time that the
   plan gives up to its end. In any run, they come up in order of time.
-- A feeding or a water change then happens exactly when its condition is true of the water as it was
-  before any entry at that moment.
+- A feeding, a removal or a water change then happens exactly when its condition is true of the
+  water as it was before any entry at that moment.
 - The verdict is "ready" exactly when N tests running have first passed, and the run goes no
   further. That the test comes before the other entries at its moment is only tested.
 - No level at the start, at the end of a step or after an entry is above its highest. Finding a peak
@@ -152,5 +173,5 @@ proves that a step conserves nitrogen, or that a run finishes.
 - That the highest levels are right to 0.1%, against the plain model and the exact heights of spikes
   down to 1e-30 days long. The summary's counts and totals are compared with the plain model too.
 - How a water change mixes each form, the order of events at the same moment, and when rows are due.
-- The reading of plans, the text of rows, verdicts, summaries, warnings and aborts, and which exit
-  code a failure gets.
+- The reading of plans, the text of rows, balances, verdicts, summaries, warnings and aborts, and
+  which exit code a failure gets.
