@@ -40,7 +40,7 @@ a unit, as in `30m`, `12h`, `1.5d` or `6w`.
 | `volume` | liters of water | required |
 | `duration`, `report_every` | how long to run, and how often to print a row | required |
 | `tolerance` | the largest residual allowed, in mg. Rounding alone leaves about 1e-11 in the example | required |
-| `accuracy` | the relative error allowed in each step, from 1e-10 to 0.01. A whole run's error can be 100 times that | 1e-6 |
+| `accuracy` | the relative error allowed in each step, from 1e-10 to 0.01. A whole run's error is usually under 100 times that, but can be thousands of times | 1e-6 |
 | `start.ammonia`, `start.nitrite`, `start.nitrate` | the water at the start, in mg/L | 0 |
 | `start.aob`, `start.nob` | the bacteria at the start, in mg. A population of 0 never appears | required |
 | `fresh.ammonia`, `fresh.nitrite`, `fresh.nitrate` | the water that refills the tank, in mg/L | 0 |
@@ -128,36 +128,45 @@ run itself stays just as it is.
 
 ## What's proved, checked and tested
 
+The *ledger* is the running count of the nitrogen that should be in the tank. An *audit* compares
+the tank with it, and a *step* is one move forward in time by the solver.
+
 **Proved,** for every plan once it's been read, and with floating-point rounding:
-- No concentration or mass that's kept or printed is negative. Patankar steps, feedings, doses,
-  removals and water changes can't produce one, and a Rosenbrock step that has one is never used. A
-  method's answer is kept just as it was given, so nothing is clipped afterward.
+- No concentration or mass that's kept or printed is negative. A step that would give one is thrown
+  away, and the step that's kept isn't clipped afterward.
 - The ledger opens once, on the plan's tank. A feeding adds its nitrogen. A water change subtracts
   its share of what's dissolved, and adds the fresh water's ammonia, nitrite and nitrate. A step
   leaves the ledger alone.
-- A dose is skipped exactly when its condition fails or the water is already at its level. Otherwise
-  it raises the ammonia to that level, and the ledger gains the difference as food.
+- A dose is skipped exactly when its condition fails or the water is already at its level or above.
+  Otherwise it raises the ammonia to that level, and the ledger gains the difference as food.
 - A removal takes its amount of ammonia, or all that's there if that's less, and the ledger counts
   just that as removed. Nitrite, nitrate, the bacteria and the ledger's totals for food, fresh water
   and drained water stay exactly as they were.
-- Every step, feeding, dose, removal and water change is audited, and passes exactly when the
-  residual against the ledger is within the plan's tolerance. No row is printed from a state that
-  hasn't passed. A failed audit ends the run, and the exit code isn't 0.
-- An abort for the balance carries the residual, and the day of the event or of the step's end. A
-  step's day is proved to within a millisecond, for the first 2,700 years.
+- Every step of the run, feeding, dose, removal and water change is audited, and passes exactly when
+  the residual is within the plan's tolerance. No row is printed from a state that hasn't passed. A
+  failed audit ends the run, and the exit code isn't 0.
+- An abort for the balance has the residual, and the day of the entry or of the step's end. A step's
+  day is right to a millisecond, for the first 2,700 years.
 - A feeding, a dose, a removal or a water change can't abort a run that has 1e-7 mg of its tolerance
-  to spare. This is proved for up to 1 kg in each pool or feeding, 5 kg in the ledger, 10,000
+  to spare. This is proved for up to 1 kg of nitrogen in each form or feeding, 5 kg in all, 10,000
   liters, and 100 mg/L of each form in the fresh water, and for a removal of any size.
-- In a run that lasts its whole duration, each entry comes up exactly once for each time that the
-  plan gives up to its end. In any run, they come up in order of time.
+- Entries come up in order of time. In a run that lasts its whole duration, each comes up exactly
+  once for each of its times.
 - A feeding, a removal or a water change then happens exactly when its condition is true of the
   water as it was before any entry at that moment.
 - The verdict is "ready" exactly when N tests running have first passed, and the run goes no
   further. That the test comes before the other entries at its moment is only tested.
-- No level at the start, at the end of a step or after an entry is above its highest. Finding a peak
-  inside a step is only tested, and so is that the highest isn't too high.
+- No level at the start, at the end of a step or after an entry is above its highest, before
+  rounding. Finding a peak inside a step is only tested, and so is that the highest isn't too high.
 - Each step is given the plan's rate constants, and its *estimated* error in all five amounts meets
-  the plan's `accuracy`. That the estimate is any good is only tested.
+  the plan's `accuracy`. That the estimate is any good is only tested. Less is asked of a level
+  below 0.001 mg/L, so the digits of a trace such as 4.474e-32 may all be wrong.
+
+Two limits apply to all of these:
+- The tank and the ledger both round to about 16 digits. So a level that was set to 0.2 can read
+  0.20000000000000004 and count as above 0.2, and an audit can't see rounding that both share.
+- They're about the run itself. That each row, the closing balance and the summary show the right
+  numbers from it is only tested.
 
 **Checked at run time:** the balance itself, and that each amount that's printed is finite. Nothing
 proves that a step conserves nitrogen, or that a run finishes.
