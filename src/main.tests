@@ -913,3 +913,73 @@ test "the summary counts what the removals took, as the balance does" with scena
     expect run_command("- --summary", input: plan).stdout.ends_with("\n{line}\n")
   })
 }
+
+fn sensitivity_warning(names: Str) -> Text {
+  "nitrify: warning: this plan is sensitive, since its {names} can boom and crash, so the levels and any verdict may be far off\n"
+}
+
+const boom_and_crash: List<Str> = [
+  "report_every = 7d",
+  "start.ammonia = 2",
+  "start.aob = 0.38",
+  "start.nob = 0.0018",
+  "aob.max_growth = 2.6",
+  "aob.half_saturation = 0.0064",
+  "aob.yield = 0.058",
+  "aob.decay = 2",
+  "nob.max_growth = 2.4",
+  "nob.half_saturation = 0.1",
+  "nob.yield = 0.1",
+  "nob.decay = 1.6",
+  "dose 4 at 1d every 7d",
+  "change 50% at 7d every 7d",
+]
+
+// The ammonia on day 350 is really 4.06 mg/L, but the solver's error can hide all of it.
+test "a verdict on bacteria that boom and crash comes with a warning" with scenarios {
+  plan = plan_with(boom_and_crash + ["duration = 365d", "ready after 1 at 350d if ammonia < 0.25"])
+  with_tool(() => {
+    outcome = run_command("-", input: plan)
+    expect outcome.exit_code == 0 and outcome.stderr == sensitivity_warning("AOB and NOB")
+  })
+}
+
+test "so does their summary, even of a short run at a fine accuracy" with scenarios {
+  plan = plan_with(boom_and_crash + ["duration = 35d", "accuracy = 1e-9"])
+  expected = """
+    highest ammonia: 4.00 mg N/L
+    highest nitrite: 5.30 mg N/L
+    highest nitrate: 5.40 mg N/L
+    feedings: 0, 0.00 mg N in all
+    doses: 5, 1600.48 mg N in all
+    water changes: 5, 250.00 liters in all
+
+    """
+
+  with_tool(() => {
+    expect run_command("- --summary", input: plan)
+      == CommandResult { stdout: expected, stderr: sensitivity_warning("AOB and NOB") }
+  })
+}
+
+test "a sensitive plan gets its warning, even if the tank is ready at once" with scenarios {
+  plan = plan_with([
+    "volume = 64",
+    "duration = 1d",
+    "start.ammonia = 1",
+    "start.nob = 1",
+    "nob.decay = 0.31",
+    "ready after 1 at 0d if ammonia < 2",
+  ])
+
+  expected = """
+    day,ammonia_mg_l,nitrite_mg_l,nitrate_mg_l,aob_mg,nob_mg,residual_mg,event
+    0,1,0,0,0,1,0,
+
+    """
+
+  with_tool(() => {
+    expect run_command("- --csv", input: plan)
+      == CommandResult { stdout: expected, stderr: sensitivity_warning("NOB") }
+  })
+}
