@@ -82,9 +82,10 @@ fn read_row(line: Str) -> (List<F64>, Text) {
 
 fn expect_rows_of_model(plan: MildPlan) {
   expected = plan.story().rows
+  warning = plan.sensitive_names().map(names => sensitivity_warning(names)) else ""
   with_tool(() => {
     outcome = run_command("- --csv --events", input: plan.file())
-    expect outcome.exit_code == 0 and outcome.stderr == ""
+    expect outcome.exit_code == 0 and outcome.stderr == warning
     rows = outcome.stdout.lines()[1..].map(read_row)
     expect rows.size == expected.size
     for i, (numbers, note) in rows {
@@ -981,5 +982,72 @@ test "a sensitive plan gets its warning, even if the tank is ready at once" with
   with_tool(() => {
     expect run_command("- --csv", input: plan)
       == CommandResult { stdout: expected, stderr: sensitivity_warning("NOB") }
+  })
+}
+
+// The rates are in tenths, so that a decay is often just half of the growth, or all of it.
+type Tenths = Int where 0 <= it <= 8
+type AccuracyDigits = Int where 2 <= it <= 10
+data Culture { is_seeded: Bool, max_growth: Tenths, decay: Tenths }
+
+test "a run warns of just the populations that are sensitive, in any style and at any accuracy" (
+  aob: Culture,
+  nob: Culture,
+  digits: AccuracyDigits,
+) with scenarios {
+  var lines: List<Text> = ["start.ammonia = 2", "accuracy = 1e-{digits}"], names = List<Text>()
+  for (name, culture) in [("aob", aob), ("nob", nob)] {
+    lines.push("start.{name} = {if culture.is_seeded { "1e-9" } else { "0" }}")
+    lines.push("{name}.max_growth = 0.{culture.max_growth}")
+    lines.push("{name}.decay = 0.{culture.decay}")
+    if culture.is_seeded and culture.max_growth / 2 < culture.decay < culture.max_growth {
+      names.push(name.upper_ascii())
+    }
+  }
+
+  expected = if names.is_empty() { "" } else { sensitivity_warning(names.join(" and ")) }
+  with_tool(() => {
+    for command in ["-", "- --events", "- --csv", "- --summary"] {
+      outcome = run_command(command, input: plan_with(lines.map(line => line[..])))
+      expect outcome.exit_code == 0 and outcome.stderr == expected
+    }
+  })
+}
+
+test "a decay of just half the growth, or all of it, isn't sensitive" with scenarios {
+  name = each("aob", "nob")
+  (max_growth, decay, is_sensitive) = each(
+    ("0.6", "0.3", false),
+    ("0.6", "0.30000000000000004", true),
+    ("0.6", "0.5999999999999999", true),
+    ("0.6", "0.6", false),
+    ("1.5e-323", "1e-323", true),
+  )
+
+  plan =
+    plan_with(["start.{name} = 1", "{name}.max_growth = {max_growth}", "{name}.decay = {decay}"])
+  expected = if is_sensitive { sensitivity_warning(name.upper_ascii()) } else { "" }
+  with_tool(() => { expect run_command("-", input: plan).stderr == expected })
+}
+
+test "a sensitive plan that loses a population gets both warnings" with scenarios {
+  plan = plan_with(["start.aob = 1", "aob.decay = 0.5", "start.nob = 1", "nob.decay = 1000"])
+  with_tool(() => {
+    expect run_command("-", input: plan).stderr
+      == "nitrify: {report.lost_population_warning()}\n{sensitivity_warning("AOB")}"
+  })
+}
+
+// The second plan gets through its last day, and then has a total that's too large to print.
+test "a sensitive run that aborts has only its error" with scenarios {
+  (first, second, exit_code) = each(
+    ("tolerance = 0", "start.ammonia = 2", 1),
+    ("volume = 1e308", "change 100% at 1d every 1d", 4),
+  )
+
+  plan = plan_with(["start.aob = 1", "aob.decay = 0.5", first, second])
+  with_tool(() => {
+    outcome = run_command("- --summary", input: plan)
+    expect outcome.exit_code == exit_code and not outcome.stderr.contains("sensitive")
   })
 }

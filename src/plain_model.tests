@@ -181,6 +181,19 @@ pub fn MildPlan.totals_shown(self) -> Int {
   if @chores.any(chore => chore.kind is :remove) { 4 } else { 3 }
 }
 
+// Every population here starts above 0.
+fn Bacteria.is_sensitive(self) -> Bool { 0.5 < part(@decay, 1.0) / part(@max_growth, 4.0) < 1.0 }
+
+// The populations that a run should warn of.
+pub fn MildPlan.sensitive_names(self) -> Text? {
+  match (@aob.is_sensitive(), @nob.is_sensitive()) {
+    (true, true) => "AOB and NOB"
+    (true, false) => "AOB"
+    (false, true) => "NOB"
+    (false, false) => none
+  }
+}
+
 fn Story.see(edit self, levels: Levels) {
   for i in 0..3 { @highest[i] = max(@highest[i], levels[i]) }
 }

@@ -100,4 +100,13 @@ if [ -w /dev/full ]; then
   plan 30d 1 0.8 | "$PROGRAM" - > /dev/full 2> err || code=$?
   [ "$code" = 3 ]
   grep -q '^nitrify: the output is incomplete' err
+
+  echo "a sensitive plan gets its warning, unless its output is lost"
+  plan 2d 1 0.07 > sensitive.plan
+  "$PROGRAM" sensitive.plan > out 2> err
+  grep -q 'sensitive.*AOB and NOB' err
+  code=0
+  "$PROGRAM" sensitive.plan > /dev/full 2> err || code=$?
+  [ "$code" = 3 ]
+  [ "$(grep -c sensitive err)" = 0 ]
 fi
