@@ -24,6 +24,7 @@ The owner has settled the earlier ones, and their answers are the first six othe
 9. No level that the run reaches is above its highest, before rounding.
 10. A removal leaves nitrite, nitrate and the bacteria just as they were. The balance counts just the
     ammonia that it really took.
+11. A run that finishes warns me that it's sensitive exactly when its plan is.
 
 ## Other rules that a user would notice
 - Settled: bacterial mass is the milligrams of nitrogen that the bacteria hold, so that it enters
@@ -62,6 +63,8 @@ The owner has settled the earlier ones, and their answers are the first six othe
   For ammonia and nitrite, that level is their bacteria's half-saturation if it's lower.
 - If a population falls below 1e-290 mg, floats can't say whether or when it regrows. The run goes
   on, and ends with a warning on standard error and exit code 0, with `--summary` too.
+- The warning for a sensitive plan comes last, after any for a lost population. A run whose output
+  couldn't be written hasn't finished, so it doesn't get one.
 - A peak inside a step can be missed by 0.01% of it, or by 1e-7 mg/L if that's more. If the numbers
   are too extreme to find it, `--summary` exits with 4, even where the table would finish.
 - A run that needs ten million steps for one second in the tank has stalled, and exits with 4.

@@ -40,7 +40,7 @@ a unit, as in `30m`, `12h`, `1.5d` or `6w`.
 | `volume` | liters of water | required |
 | `duration`, `report_every` | how long to run, and how often to print a row | required |
 | `tolerance` | the largest residual allowed, in mg. Rounding alone leaves about 1e-11 in the example | required |
-| `accuracy` | the relative error allowed in each step, from 1e-10 to 0.01. A whole run's error is usually under 100 times that, but can be thousands of times | 1e-6 |
+| `accuracy` | the relative error allowed in each step, from 1e-10 to 0.01. A whole run's error is usually under 100 times that, but can be thousands of times, and has no bound in a [sensitive plan](#sensitive-plans) | 1e-6 |
 | `start.ammonia`, `start.nitrite`, `start.nitrate` | the water at the start, in mg/L | 0 |
 | `start.aob`, `start.nob` | the bacteria at the start, in mg. A population of 0 never appears | required |
 | `fresh.ammonia`, `fresh.nitrite`, `fresh.nitrate` | the water that refills the tank, in mg/L | 0 |
@@ -89,7 +89,7 @@ verdict. It can't be used with `--csv` or `--events`.
     water changes: 5, 250.00 liters in all
 
 The highest levels cover the whole run, also between rows and between entries at one moment. Before
-rounding, they're right to 0.1% at the default accuracy.
+rounding, they're right to 0.1% at the default accuracy, unless the plan is sensitive.
 
 ## An ammonia remover
 
@@ -106,6 +106,19 @@ and one at the end of the summary. Both give the milligrams that were really tak
       - removed         300.0000
 
     removals: 15, 300.00 mg N in all
+
+## Sensitive plans
+
+Bacteria that die nearly as fast as they can grow may boom and crash, which magnifies the smallest
+error. A plan is *sensitive* if either population starts above 0, and its `decay` is more than half
+its `max_growth` and less than all of it. When such a run finishes, it prints its usual output and
+exits with 0, and standard error gets a line that names each such population:
+
+    nitrify: warning: this plan is sensitive, since its AOB and NOB can boom and crash, so the levels and any verdict may be far off
+
+**Don't add fish on such a verdict.** Nothing here about a whole run's error or the highest levels is
+promised for these plans, at any `accuracy`. It's only a rule of thumb: a sensitive plan may come out
+right, and having no warning doesn't prove that a plan did.
 
 ## The model and the method
 
@@ -156,6 +169,8 @@ the tank with it, and a *step* is one move forward in time by the solver.
   water as it was before any entry at that moment.
 - The verdict is "ready" exactly when N tests running have first passed, and the run goes no
   further. That the test comes before the other entries at its moment is only tested.
+- A run that exits with 0 gives the warning for a sensitive plan once if its plan is sensitive, and
+  no other run gives it. What that line says, and which populations it names, is only tested.
 - No level at the start, at the end of a step or after an entry is above its highest, before
   rounding. Finding a peak inside a step is only tested, and so is that the highest isn't too high.
 - Each step is given the plan's rate constants, and its *estimated* error in all five amounts meets
@@ -178,9 +193,10 @@ proves that a step conserves nitrogen, or that a run finishes.
   error follows `accuracy`. They're compared with Monod's exact solution and a plain explicit
   solver, and whole runs of mild plans with a [plain model](src/plain_model.tests). Runs with
   half-saturations down to 1e-12 have [a model of their own](src/sharp_model.tests). Stiff tanks are
-  also tested to take long steps.
-- That the highest levels are right to 0.1%, against the plain model and the exact heights of spikes
-  down to 1e-30 days long. The summary's counts and totals are compared with the plain model too.
+  also tested to take long steps. None of this bounds a whole run's error for a sensitive plan.
+- That the highest levels are right to 0.1% unless the plan is sensitive, against the plain model
+  and the exact heights of spikes down to 1e-30 days long. The summary's counts and totals are
+  compared with the plain model too.
 - How a water change mixes each form, the order of events at the same moment, and when rows are due.
 - The reading of plans, the text of rows, balances, verdicts, summaries, warnings and aborts, and
   which exit code a failure gets.

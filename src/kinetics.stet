@@ -11,6 +11,10 @@ pub data Population {
   decay: NonNegative = 0.0,   // per day
 }
 
+// A rule of thumb for bacteria that die nearly as fast as they can grow. Their booms and crashes
+// magnify the solver's error. The decay is doubled, since halving the growth could round.
+pub fn Population.can_boom_and_crash(self) -> Bool { @decay < @max_growth < 2.0 * @decay }
+
 pub data Kinetics { volume: Positive, aob: Population, nob: Population }
 
 // The nitrogen that one population moves, in milligrams per day.

@@ -8,6 +8,7 @@ import cli
 import io
 import system
 import ./balance { Abort }
+import ./kinetics { Population }
 import ./plan_file
 import ./report { Style }
 import ./schedule { to_days }
@@ -87,6 +88,10 @@ fn print_warnings(end: Ending) {
   }
 }
 
+fn warn_of_sensitivity(populations: [Text]) {
+  io.print_error("nitrify: {report.sensitivity_warning(populations)}")
+}
+
 fn print_output(plan: Plan, options: Options) {
   if options.summary {
     print_summary(plan)
@@ -109,6 +114,10 @@ fn run(options: Options) {
       }
     }
   }
+
+  // A run hasn't finished until all of its output is written.
+  sensitive = plan.sensitive_populations()
+  if not sensitive.is_empty() { warn_of_sensitivity(sensitive) }
 }
 
 fn exit_for(abort: Abort) -> Exit {
@@ -118,9 +127,24 @@ fn exit_for(abort: Abort) -> Exit {
   }
 }
 
+// It starts above 0, and its decay is more than half its growth and less than all of it.
+spec fn is_sensitive(start: F64, rates: Population) -> Bool {
+  start > 0.0 and 2.0 * rates.decay > rates.max_growth and rates.decay < rates.max_growth
+}
+
+spec fn has_read_sensitive_plan() -> Bool {
+  last plan_file.parse returned plan
+    and (is_sensitive(plan.start_aob, plan.kinetics.aob)
+      or is_sensitive(plan.start_nob, plan.kinetics.nob))
+}
+
 fn main() -> u8 {
   // A run that aborts is never passed off as a success.
   claim if result == 0 { simulation.run never failed }
+
+  // A run that finishes warns once if its plan is sensitive, and no other run does.
+  claim warn_of_sensitivity.calls.size
+    == if result == 0 and has_read_sensitive_plan() { 1 } else { 0 }
 
   options = cli.read<Options>("nitrify") catch e { return cli.report(e) }
   run(options) catch failure {

@@ -98,6 +98,10 @@ pub fn lost_population_warning() -> Text {
   "warning: a population fell below {trace_mass} mg, so whether and when it regrows is unreliable"
 }
 
+pub fn sensitivity_warning(populations: [Text]) -> Text {
+  "warning: this plan is sensitive, since its {populations.join(" and ")} can boom and crash, so the levels and any verdict may be far off"
+}
+
 fn describe(action: Action) -> Text {
   match action {
     :report | :test_water(_) => ""

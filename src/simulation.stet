@@ -24,6 +24,14 @@ pub data Plan {
 
 pub fn Plan.has_removal(self) -> Bool { @entries.any(entry => entry.action is :remove_ammonia(_)) }
 
+// The names of the populations that make a plan sensitive.
+pub fn Plan.sensitive_populations(self) -> List<Text> {
+  var names = List<Text>()
+  if @start_aob > 0.0 and @kinetics.aob.can_boom_and_crash() { names.push("AOB") }
+  if @start_nob > 0.0 and @kinetics.nob.can_boom_and_crash() { names.push("NOB") }
+  names
+}
+
 pub type Verdict = ready | not_ready
 
 pub data Ending {
