@@ -1051,3 +1051,73 @@ test "a sensitive run that aborts has only its error" with scenarios {
     expect outcome.exit_code == exit_code and not outcome.stderr.contains("sensitive")
   })
 }
+
+// In floats, 0.2 * 96 / 96 is a little more than 0.2.
+test "a level that starts on a limit isn't above it" with scenarios {
+  plan = plan_with([
+    "volume = 96",
+    "duration = 1d",
+    "start.ammonia = 0.2",
+    "remove 10 at 0d if ammonia > 0.2",
+  ])
+
+  expected = """
+    highest ammonia: 0.20 mg N/L
+    highest nitrite: 0.00 mg N/L
+    highest nitrate: 0.00 mg N/L
+    feedings: 0, 0.00 mg N in all
+    doses: 0, 0.00 mg N in all
+    water changes: 0, 0.00 liters in all
+    removals: 0, 0.00 mg N in all
+    """
+
+  expect_summary(plan, expected)
+}
+
+// And 1 - 0.8 is a little less.
+test "a level that's diluted to a limit isn't below it, and needs no dose" with scenarios {
+  plan = plan_with([
+    "duration = 1d",
+    "start.ammonia = 1",
+    "change 80% at 0d",
+    "ready after 1 at 12h if ammonia < 0.2",
+    "dose 0.2 at 1d",
+  ])
+
+  expected = """
+    not ready by day 1.00
+    highest ammonia: 1.00 mg N/L
+    highest nitrite: 0.00 mg N/L
+    highest nitrate: 0.00 mg N/L
+    feedings: 0, 0.00 mg N in all
+    doses: 0, 0.00 mg N in all
+    water changes: 1, 80.00 liters in all
+    """
+
+  expect_summary(plan, expected)
+}
+
+test "a level equals a limit within 1e-12 times it, so only 0 equals 0" with scenarios {
+  plan = plan_with([
+    "volume = 96",
+    "duration = 1d",
+    "start.ammonia = 0.2",
+    "start.nitrite = 1e-20",
+    "start.nitrate = 5",
+    "feed 1 at 0d if ammonia > 0.199999999998",
+    "feed 2 at 0d if nitrite > 0",
+    "feed 4 at 0d if nitrate < 5.0000000000005",
+    "feed 8 at 0d if nitrate < 5.00000000005",
+  ])
+
+  expected = """
+    highest ammonia: 0.31 mg N/L
+    highest nitrite: 0.00 mg N/L
+    highest nitrate: 5.00 mg N/L
+    feedings: 3, 11.00 mg N in all
+    doses: 0, 0.00 mg N in all
+    water changes: 0, 0.00 liters in all
+    """
+
+  expect_summary(plan, expected)
+}
