@@ -1121,3 +1121,42 @@ test "a level equals a limit within 1e-12 times it, so only 0 equals 0" with sce
 
   expect_summary(plan, expected)
 }
+
+type Hundredths = Int where 1 <= it <= 1000
+type Deciliters = Int where 1 <= it <= 10_000
+type PercentChanged = Int where 0 <= it <= 99
+
+// The level that a water change leaves is worked out in whole numbers, so it has no rounding. Each
+// limit is then put some parts in 1e13 from it.
+test "conditions, tests and doses go by the true level, and not by its rounding" (
+  start: Hundredths,
+  volume: Deciliters,
+  percent: PercentChanged,
+) with scenarios {
+  cases = [
+    (-11, "0.75:remove 1: 2:"),
+    (-9, "1: 2:"),
+    (0, "1: 2:"),
+    (9, "1: 2:"),
+    (11, "0.5:dose 0.75:feed 1:"),
+  ]
+
+  with_tool(() => {
+    for (parts, rows) in cases {
+      limit = "{start * (100 - percent) * (10_000_000_000_000 + parts)}e-17"
+      plan = plan_with([
+        "volume = {volume}e-1",
+        "start.ammonia = {start}e-2",
+        "start.nitrite = {start}e-2",
+        "start.nitrate = {start}e-2",
+        "change {percent}% at 0d",
+        "dose {limit} at 12h",
+        "remove 1 at 18h if nitrite > {limit}",
+        "feed 1 at 18h if nitrite < {limit}",
+        "ready after 1 at 1d if nitrate < {limit}",
+      ])
+
+      expect event_rows(plan)[2..].map(row => row.cut(' ').0).join(" ") == rows
+    }
+  })
+}

@@ -1,5 +1,5 @@
 // What a keeper makes of a test of the water.
-import ./tank { Form, Levels, NonNegative }
+import ./tank { Form, Levels, NonNegative, equals_limit }
 
 pub type Side = below | above
 
@@ -16,7 +16,9 @@ pub spec fn calls_for(reading: Levels, condition: [Comparison]) -> Bool {
       :nitrate => reading.nitrate
     }
 
-    if comparison.side is :below { level < comparison.limit } else { level > comparison.limit }
+    limit = comparison.limit
+    not equals_limit(level, limit)
+      and if comparison.side is :below { level < limit } else { level > limit }
   }
 }
 

@@ -6,7 +6,7 @@ import ./routine { Streak, calls_for }
 import ./schedule { Action, Entry, Event, Period, Schedule, Time, to_days }
 import ./solver { Accuracy, Solver }
 import ./tally { Tally }
-import ./tank { Levels, NonNegative, Pools, Positive, Water }
+import ./tank { Levels, NonNegative, Pools, Positive, Water, equals_limit }
 
 pub data Plan {
   kinetics: Kinetics,
@@ -345,7 +345,9 @@ spec fn is_skipped(event: Event, reading: Levels, pools: Pools, volume: F64) -> 
   not calls_for(reading, event.condition)
     or event.action is :test_water(_)
     or (event.action is :dose(level)
-      and (pools.ammonia / volume >= level or pools.ammonia >= level * volume))
+      and (pools.ammonia / volume >= level
+        or equals_limit(pools.ammonia / volume, level)
+        or pools.ammonia >= level * volume))
 }
 
 // Returns none if the event is skipped, or is a test, which has no row and leaves the tank alone.

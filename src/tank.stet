@@ -28,6 +28,9 @@ pub fn Levels.of(self, form: Form) -> F64 {
   }
 }
 
+// They differ by at most 1e-12 times the limit, so only 0 equals a limit of 0.
+pub spec fn equals_limit(level: F64, limit: F64) -> Bool { (level - limit).abs() <= 1e-12 * limit }
+
 // This isn't `x >= 0.0`, because an overflow can produce a NaN, which has no sign. The solver and
 // the audit both refuse a NaN.
 pub spec fn is_not_negative(x: F64) -> Bool { not (x < 0.0) }
@@ -74,6 +77,8 @@ pub fn Pools.after_feeding(self, nitrogen: NonNegative) -> Pools {
 // Rounding can leave a tank that was filled to a level reading just under it, or one that reads the
 // level holding just too little. Either way, it's already there.
 pub fn Pools.needs_dose(self, level: NonNegative, volume: Positive) -> Bool {
+  claim if equals_limit(@ammonia / volume, level) { not result }
+
   @levels(volume).ammonia < level and @ammonia < level * volume
 }
 
