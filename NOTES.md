@@ -25,6 +25,7 @@ The owner has settled the earlier ones, and their answers are the first six othe
 10. A removal leaves nitrite, nitrate and the bacteria just as they were. The balance counts just the
     ammonia that it really took.
 11. A run that finishes warns me that it's sensitive exactly when its plan is.
+12. A level that equals a limit is neither above it nor below it, and needs no dose to reach it.
 
 ## Other rules that a user would notice
 - Settled: bacterial mass is the milligrams of nitrogen that the bacteria hold, so that it enters
@@ -39,9 +40,9 @@ The owner has settled the earlier ones, and their answers are the first six othe
 - There's always a row at the start and at the end, even if `report_every` doesn't divide `duration`.
 - A row shows the water before any entry at the same moment, and every condition at that moment
   reads that same water. The entries then happen in the order of their lines.
-- A dose is skipped if the ammonia reads its level or more, or is as near to it as a float can get.
-  So a second dose to the same level at the same moment never counts, unless a water change or a
-  removal between them has lowered the ammonia.
+- A dose is skipped if the ammonia equals its level or is above it, or if it would add too little
+  for a float to hold. So a second dose to the same level at the same moment never counts, unless a
+  water change or a removal between them has lowered the ammonia.
 - The test that makes the tank ready ends the run with one row, even if a report was due then too.
 - A `ready` line that has fewer than N times isn't a mistake. Its verdict is "not ready".
 - N is written in digits alone, so `2.0` and `+2` are mistakes.

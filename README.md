@@ -66,13 +66,17 @@ A keeper tests the water, acts on the reading, and adds fish once it passes on d
 - **`if`** can end any entry, with comparisons joined by `and`. Each is three words: `ammonia`,
   `nitrite` or `nitrate`, then `<` or `>`, then a level in mg/L. Equal is neither. Unless all are
   true, the entry is skipped that time, with no row and no count. All the conditions at one moment
-  read the water before any entry at that moment, with every digit that CSV would show.
+  read the water before any entry at that moment.
 - **`dose LEVEL`** adds the ammonia that brings the water up to LEVEL mg/L, from where earlier lines
-  left it. It's skipped if the water is already there or above. It counts as food in the balance.
+  left it. It's skipped if the ammonia equals LEVEL or is above it. It counts as food in the
+  balance.
 - **`ready after N`** tests the water at each of its times, and a failed test restarts the count.
   When N tests running have passed, the run ends with one last row, and no entry at that moment
   happens. It needs an `if`, and a plan has one such line at most. The table then ends with a
   verdict, `ready on day 33.00` or `not ready by day 56.00`, which CSV omits.
+
+A reading *equals* a limit, or a dose's level, if they differ by at most 1e-12 times it. So only 0
+equals a limit of 0. The water itself isn't altered, and CSV still shows every digit.
 
 **A reading within the solver's error of a limit can fall either way,** and the rest of the run
 follows from it. If a routine matters, see whether it holds at a finer `accuracy`.
@@ -150,8 +154,10 @@ the tank with it, and a *step* is one move forward in time by the solver.
 - The ledger opens once, on the plan's tank. A feeding adds its nitrogen. A water change subtracts
   its share of what's dissolved, and adds the fresh water's ammonia, nitrite and nitrate. A step
   leaves the ledger alone.
-- A dose is skipped exactly when its condition fails or the water is already at its level or above.
-  Otherwise it raises the ammonia to that level, and the ledger gains the difference as food.
+- A reading that equals a limit, to within 1e-12 times it, is neither above it nor below it.
+- A dose is skipped exactly when its condition fails, the ammonia equals its level or is above it,
+  or what it would add rounds to nothing. Otherwise it raises the ammonia to that level, and the
+  ledger gains the difference as food.
 - A removal takes its amount of ammonia, or all that's there if that's less, and the ledger counts
   just that as removed. Nitrite, nitrate, the bacteria and the ledger's totals for food, fresh water
   and drained water stay exactly as they were.
@@ -178,8 +184,8 @@ the tank with it, and a *step* is one move forward in time by the solver.
   below 0.001 mg/L, so the digits of a trace such as 4.474e-32 may all be wrong.
 
 Two limits apply to all of these:
-- The tank and the ledger both round to about 16 digits. So a level that was set to 0.2 can read
-  0.20000000000000004 and count as above 0.2, and an audit can't see rounding that both share.
+- The tank and the ledger both round to about 16 digits. An audit can't see rounding that both
+  share. And the trace that's left by `change 99.9999%` can be too far off to equal its true level.
 - They're about the run itself. That each row, the closing balance and the summary show the right
   numbers from it is only tested.
 

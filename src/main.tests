@@ -367,7 +367,7 @@ test "all the conditions at one moment read the water before any entry then" wit
 }
 
 // In floats, 0.1 * 3 / 3 is a little more than 0.1.
-test "a condition reads every digit that CSV shows" with scenarios {
+test "CSV shows the rounding that a condition ignores" with scenarios {
   plan = plan_with([
     "volume = 3",
     "start.nitrate = 0.1",
@@ -378,7 +378,7 @@ test "a condition reads every digit that CSV shows" with scenarios {
 
   with_tool(() => {
     expect last_row(plan)[3] == 0.10000000000000002
-    expect event_rows(plan) == ["0:", "1:", "2:", "2:feed 1"]
+    expect event_rows(plan) == ["0:", "1:", "2:"]
   })
 }
 

@@ -30,7 +30,7 @@ type FormIndex = Int where 0 <= it <= 2
 data Check { form: FormIndex, is_below: Bool, quarters: Quarters }
 type Checks = List<Check> where it.size <= 2
 
-// It isn't a round number, since a reading within rounding of its limit can fall either way.
+// It isn't round, since a reading within the solver's error of its limit can fall either way.
 fn Check.limit(self) -> F64 { part(@quarters, 3.0) + 0.31417 }
 
 fn Check.words(self) -> Text {
@@ -38,7 +38,8 @@ fn Check.words(self) -> Text {
 }
 
 fn Check.passes(self, reading: Levels) -> Bool {
-  if @is_below { reading[@form] < @limit() } else { reading[@form] > @limit() }
+  past = if @is_below { @limit() - reading[@form] } else { reading[@form] - @limit() }
+  past > 1e-12 * @limit()
 }
 
 data ReadyLine { passes: SomeQuarters, at: Quarters, period: SomeQuarters, check: Check }
@@ -242,7 +243,7 @@ pub fn MildPlan.story(self) -> Story {
 
       match chore.kind {
         :feed => levels[0] += amount / @liters()
-        :dose if amount <= 0.0 => continue
+        :dose if amount / @liters() <= 1e-12 * part(chore.amount, full_dose) => continue
         :dose => levels[0] = part(chore.amount, full_dose)
         :change => for i in 0..3 { levels[i] += part(chore.amount, F64(@fresh[i]) - levels[i]) }
         :remove => levels[0] = max(levels[0] - part(chore.amount, 160.0) / @liters(), 0.0)

@@ -1,11 +1,11 @@
 // Reads a plan from its text. Each line is a setting, `name = value`, or an entry in the schedule.
 import time
 import ./kinetics { Kinetics, Population, Yield }
-import ./routine { Comparison, PassCount, Side }
+import ./routine { Comparison, PassCount }
 import ./schedule { Action, Entry, Period, Time }
 import ./simulation { Plan }
 import ./solver { Accuracy }
-import ./tank { Form, Fraction, NonNegative, Positive, Water }
+import ./tank { Form, Fraction, NonNegative, Positive, Side, Water }
 
 // A setting that's missing has no line.
 pub data Mistake { line: Int?, message: Text }

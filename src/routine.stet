@@ -1,7 +1,5 @@
 // What a keeper makes of a test of the water.
-import ./tank { Form, Levels, NonNegative, equals_limit }
-
-pub type Side = below | above
+import ./tank { Form, Levels, NonNegative, Side, equals_limit, side_of }
 
 // Such as `ammonia < 0.25`. An entry's condition is a list of these, which is empty without an
 // `if`.
@@ -25,10 +23,9 @@ pub spec fn calls_for(reading: Levels, condition: [Comparison]) -> Bool {
 pub fn is_met(condition: [Comparison], reading: Levels) -> Bool {
   claim result == calls_for(reading, condition)
 
-  condition.all(comparison => match comparison.side {
-    :below => reading.of(comparison.form) < comparison.limit
-    :above => reading.of(comparison.form) > comparison.limit
-  })
+  condition.all(
+    comparison => side_of(reading.of(comparison.form), comparison.limit) == comparison.side
+  )
 }
 
 pub type PassCount = Int where it >= 1

@@ -7,7 +7,7 @@ test "equal is neither below nor above" {
   (form, level) = each((Form.ammonia, 0.25), (Form.nitrite, 5.0), (Form.nitrate, 0.0))
   expect not is_met([below(form, level)], reading)
   expect not is_met([above(form, level)], reading)
-  expect is_met([below(form, level.nextafter(9.0))], reading)
+  expect is_met([below(form, (level * (1.0 + 1e-12)).nextafter(9.0))], reading)
 }
 
 test "every comparison has to be true" {

@@ -31,6 +31,15 @@ pub fn Levels.of(self, form: Form) -> F64 {
 // They differ by at most 1e-12 times the limit, so only 0 equals a limit of 0.
 pub spec fn equals_limit(level: F64, limit: F64) -> Bool { (level - limit).abs() <= 1e-12 * limit }
 
+pub type Side = below | above
+
+// Returns none if the level equals the limit. Compare them only through this, since rounding leaves
+// a level that's really on a limit a little to one side of it.
+pub fn side_of(level: F64, limit: NonNegative) -> Side? {
+  if level.is_near(limit, 1e-12 * limit) { return none }
+  if level < limit { :below } else if level > limit { :above } else { none }
+}
+
 // This isn't `x >= 0.0`, because an overflow can produce a NaN, which has no sign. The solver and
 // the audit both refuse a NaN.
 pub spec fn is_not_negative(x: F64) -> Bool { not (x < 0.0) }
@@ -74,12 +83,12 @@ pub fn Pools.after_feeding(self, nitrogen: NonNegative) -> Pools {
   Pools { ..self, ammonia: @ammonia + nitrogen }
 }
 
-// Rounding can leave a tank that was filled to a level reading just under it, or one that reads the
-// level holding just too little. Either way, it's already there.
+// Among the smallest floats, a tank can read well under a level and still hold all that a dose
+// would give it.
 pub fn Pools.needs_dose(self, level: NonNegative, volume: Positive) -> Bool {
   claim if equals_limit(@ammonia / volume, level) { not result }
 
-  @levels(volume).ammonia < level and @ammonia < level * volume
+  side_of(@levels(volume).ammonia, level) == :below and @ammonia < level * volume
 }
 
 // The milligrams that a remover good for `capacity` takes out. It can't take more than is there.

@@ -21,5 +21,9 @@ test "a tank that reads a level needs no dose to it" (mg: u16) {
   pools = Pools { ..cycling, ammonia: F64(mg) }
   level = pools.levels(49.0).ammonia
   expect not pools.needs_dose(level, 49.0)
-  expect pools.needs_dose(level + 1e-9, 49.0)
+  expect pools.needs_dose(max(level + 1e-9, level * (1.0 + 1.01e-12)), 49.0)
+}
+
+test "nor does one whose dose would round to nothing" {
+  expect not Pools { ..cycling, ammonia: 0.0 }.needs_dose(1e-200, 1e-200)
 }
