@@ -1160,3 +1160,60 @@ test "conditions, tests and doses go by the true level, and not by its rounding"
     }
   })
 }
+
+// The nearest float to each of these halfway numbers is a little under it.
+test "the verdict and the totals round halfway up" with scenarios {
+  plan = plan_with([
+    "volume = 54.5",
+    "duration = 1d",
+    "start.ammonia = 1",
+    "feed 2.675 at 0d",
+    "remove 1.005 at 0d",
+    "change 15% at 0d",
+    "ready after 1 at 0.285d if ammonia < 2",
+  ])
+
+  expected = """
+    ready on day 0.29
+    highest ammonia: 1.05 mg N/L
+    highest nitrite: 0.00 mg N/L
+    highest nitrate: 0.00 mg N/L
+    feedings: 1, 2.68 mg N in all
+    doses: 0, 0.00 mg N in all
+    water changes: 1, 8.18 liters in all
+    removals: 1, 1.01 mg N in all
+    """
+
+  expect_summary(plan, expected)
+}
+
+test "so do the highest levels, but a number that's 1e-8 short of halfway goes down"
+    with scenarios {
+  plan = plan_with([
+    "duration = 1d",
+    "start.ammonia = 1",
+    "start.nitrite = 1.005",
+    "start.nitrate = 1.00499999",
+    "feed 2.67499999 at 0d",
+  ])
+
+  expected = """
+    highest ammonia: 1.03 mg N/L
+    highest nitrite: 1.01 mg N/L
+    highest nitrate: 1.00 mg N/L
+    feedings: 1, 2.67 mg N in all
+    doses: 0, 0.00 mg N in all
+    water changes: 0, 0.00 liters in all
+    """
+
+  expect_summary(plan, expected)
+}
+
+// They come to 23435.675 mg. Added one by one in floats, they fall 4e-9 short of that.
+test "a year of hourly feedings rounds halfway up too" with scenarios {
+  plan = plan_with(["duration = 1y", "feed 2.675 at 0d every 1h"])
+  with_tool(() => {
+    expect run_command("- --summary", input: plan).stdout.lines()[3]
+      == "feedings: 8761, 23435.68 mg N in all"
+  })
+}
