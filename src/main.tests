@@ -1217,3 +1217,38 @@ test "a year of hourly feedings rounds halfway up too" with scenarios {
       == "feedings: 8761, 23435.68 mg N in all"
   })
 }
+
+type UpToAThousand = Int where 0 <= it <= 100_000  // in hundredths
+
+fn in_hundredths(n: Int) -> Text { "{n / 100}.{(n % 100).zero_pad(2)}" }
+
+test "every number in the summary rounds up from 1e-9 below halfway, and not from further" (
+  below: UpToAThousand,
+) with scenarios {
+  with_tool(() => {
+    for offset in [-40_000_000, -11, -9, 0, 9, 11, 50_000_000] {
+      digits = below * 100_000_000 + 50_000_000 + offset
+      x = "{digits / 10_000_000_000}.{(digits % 10_000_000_000).zero_pad(10)}"
+      shown = in_hundredths(if offset < -10 { below } else { below + 1 })
+      plan = plan_with([
+        "volume = 1",
+        "duration = {x}d",
+        "report_every = 9y",
+        "start.nitrite = {x}",
+        "start.nitrate = {x}",
+        "dose {x} at 0d",
+        "remove {x} at 0d",
+        "feed {x} at 0d",
+        "ready after 1 at 0d if ammonia > 0",
+      ])
+
+      words = run_command("- --summary", input: plan).stdout.words().map(word => "{word}")
+      expect words.filter(word => word.has('.')) == List.filled(6, shown) + ["0.00", shown]
+      expect run_command("-", input: plan).stdout.ends_with("\nnot ready by day {shown}\n")
+      expect run_command("- --summary", input: plan_with([
+        "volume = {x}",
+        "change 100% at 0d",
+      ])).stdout.ends_with("\nwater changes: 1, {shown} liters in all\n")
+    }
+  })
+}

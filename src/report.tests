@@ -1,4 +1,5 @@
 import ./samples { half_cycled }
+import ./tally { Tally }
 import ./tank { Pools }
 
 fn sample_row(style: Style, action: Action) -> Text {
@@ -38,4 +39,30 @@ test "a trace doesn't print as zero" {
 test "an abort gives the time and the residual" {
   expect abort_message(:out_of_balance(3.25, -0.002), 0.001)
     == "aborted at day 3.25: nitrogen is out of balance, with a residual of -0.002 mg (tolerance 0.001 mg)"
+}
+
+type Repeats = Int where 1 <= it <= 20_000
+
+// Each feeding is halfway between two hundredths, so the total of an odd number of them is too.
+test "a total is rounded from its true sum, however many entries it has" (
+  hundredths: u8,
+  repeats: Repeats,
+) {
+  thousandths = 10 * Int(hundredths) + 5
+  var end = Ending {
+    state: Audited(half_cycled, 0.0),
+    at: 0s,
+    verdict: none,
+    tally: Tally {},
+    peaks: none,
+    has_lost_population: false,
+  }
+
+  for _ in 0..repeats {
+    end.tally.add(:feed(F64.from_decimal(thousandths, -3)), half_cycled, half_cycled, 100.0)
+  }
+
+  total = (thousandths * repeats + 5) / 10
+  expect summary(end, Peaks(100.0, half_cycled), shows_removals: false).lines()[3]
+    == "feedings: {repeats}, {total / 100}.{(total % 100).zero_pad(2)} mg N in all"
 }
