@@ -50,7 +50,8 @@ The owner has settled the earlier ones, and their answers are the first six othe
   as a feeding. A removal doesn't lower the totals for food, doses or drained water.
 - The balance's `- removed` line and the summary's `removals` line appear exactly when the plan has a
   `remove` line, even one that never happens.
-- In the summary and the verdict, a number that's exactly halfway is rounded up: 0.125 is 0.13.
+- In the summary and the verdict, a number within 1e-9 of halfway is rounded up: 2.675 is 2.68. That
+  holds for a total of however many entries. Rows and the closing balance have no such margin.
 - An entry at the very end still happens, and counts in the closing balance. Later ones never happen,
   and aren't a mistake, so a run can be shortened without editing its schedule.
 - Times are rounded down to the microsecond. `m` is minutes, and `y` is 365 days.

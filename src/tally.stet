@@ -1,15 +1,23 @@
 // Counts the entries that happened, for the summary.
+import math { ExactSum }
 import ./schedule { Action }
 import ./tank { Pools, Positive, is_not_negative }
 
-pub type Total { pub readonly count: Size = 0, pub readonly amount: F64 = 0.0 }
+pub type Total {
+  pub readonly count: Size = 0,
+  pub readonly amount: F64 = 0.0,  // rounded after each entry, as the ledger's totals are
+  exact: ExactSum = ExactSum.new(),
+}
   claim is_not_negative(@amount)
+
+pub fn Total.exact_amount(self) -> F64 { @exact.value() }
 
 fn Total.add(edit self, amount: F64) {
   proved require is_not_negative(amount)
 
   @count += 1
   @amount += amount
+  @exact.add(amount)
 }
 
 // The amounts are milligrams of nitrogen, but liters for the water changes.
