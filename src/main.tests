@@ -1252,3 +1252,13 @@ test "every number in the summary rounds up from 1e-9 below halfway, and not fro
     }
   })
 }
+
+test "a water change that's too small to tell from 0% is a mistake" with scenarios {
+  share = each("1e-400%", "1e-323%")
+  plan = plan_with(["duration = 1d", "change 0% at 0d", "change {share} at 1d"])
+  with_tool(() => {
+    scenarios.write_file("tank.plan", plan)
+    expect run_command("tank.plan")
+      == refusal("tank.plan:14: change is too small to tell from 0, at \"{share}\"")
+  })
+}
