@@ -248,3 +248,33 @@ test "a mistake in a condition says that the condition is at fault" {
     and mistake.line == 1
     and mistake.message.starts_with("the condition")
 }
+
+// Floats run out near 5e-324, and a share does so two powers of ten before its percentage.
+type TinyExponent = Int where 319 <= it <= 327
+type Digit = Int where 1 <= it <= 9
+
+test "no number but a time is read as 0 unless it is 0" (digit: Digit, exponent: TinyExponent) {
+  settings = full_plan.lines().filter(line => line.has('=')).map(line => "{line.cut('=').0}= X")
+  entries: List<Text> = [
+    "feed X at 1d",
+    "dose X at 1d",
+    "remove X at 1d",
+    "change X% at 1d",
+    "ready after 1 at 1d if ammonia < X",
+  ]
+
+  for line in settings + entries {
+    tiny = plan_with([line.replace("X", "{digit}e-{exponent}")])
+    zero = plan_with([line.replace("X", "0")])
+    if mistake_in(tiny) is some(mistake) {
+      expect mistake.line == tiny.count("\n")
+    } else if mistake_in(zero) is none {
+      expect parse(tiny) != parse(zero)
+    }
+  }
+}
+
+test "0% can be spelled in any way, and the smallest share isn't 0%" {
+  (text, share) = each(("0.00", 0.0), ("0e-400", 0.0), ("5e-322", 5e-324))
+  expect parse(plan_with(["change {text}% at 1d"])).entries[0].action == :change_water(share)
+}
