@@ -57,7 +57,8 @@ The owner has settled the earlier ones, and their answers are the first six othe
 - Times are rounded down to the microsecond. `m` is minutes, and `y` is 365 days.
 - An unknown or repeated setting is a mistake. Only the first mistake in the file is reported, and a
   missing setting only if there's no other.
-- An amount or a rate that isn't 0, but would round to it, such as 1e-400, is a mistake.
+- An amount, a rate or a share that isn't 0, but would round to it, such as 1e-400 or 1e-323%, is a
+  mistake.
 - Lines end in LF or CR LF. A carriage return in the middle of one is a mistake.
 - A run that aborts keeps the rows that it has printed, and has no closing balance, verdict or
   summary. CSV never has them.

@@ -205,10 +205,16 @@ fn is_spelled_zero(number: Str) -> Bool {
   not digits.bytes.any(byte => byte is '1'..='9')
 }
 
+fn Value.check_not_rounded_to_zero(self, digits: Str, number: F64) {
+  if number == 0.0 and not is_spelled_zero(digits) {
+    fail Mistake { line: @line, message: "{@name} is too small to tell from 0, at \"{@text}\"" }
+  }
+}
+
 fn Value.non_negative(self) -> NonNegative {
   if unsigned(@text) is some(x) and NonNegative.of(x) is some(number) {
-    if number > 0.0 or is_spelled_zero(@text) { return number }
-    fail Mistake { line: @line, message: "{@name} is too small to tell from 0, at \"{@text}\"" }
+    @check_not_rounded_to_zero(@text, number)
+    return number
   }
 
   fail @should_be("a number that's 0 or more")
@@ -233,6 +239,7 @@ fn Value.percentage(self) -> Fraction {
   if @text.strip_suffix("%") is some(digits)
       and unsigned(digits) is some(percent)
       and Fraction.of(percent / 100.0) is some(share) {
+    @check_not_rounded_to_zero(digits, share)
     return share
   }
 
