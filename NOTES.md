@@ -1,12 +1,7 @@
 # Notes
 
 ## Open questions about the spec
-- What should `remove 20` do when the water holds only 5 mg of ammonia? The ticket says that it takes
-  20, which would break rule 1, or rule 2 if the level were just held at zero. So it takes the 5 that
-  are there, and the balance and the summary count 5. It's still one removal, with a row labeled
-  `remove 20`, even if it finds nothing. The unused 15 don't wait for later ammonia.
-
-The owner has settled the earlier ones, and their answers are the first six other rules below.
+None. The owner's answers to the earlier ones are marked as settled below.
 
 ## Rules that must always hold
 1. I never see a negative amount, and no amount was clipped to zero to spare me one.
@@ -37,6 +32,9 @@ The owner has settled the earlier ones, and their answers are the first six othe
   alone can end a very long run: the example, left for 20 years, uses up its 1e-6 mg.
 - Settled: a run's total work has no limit, apart from the stall rule below. A plan with absurd
   amounts or rates, such as 1e307 mg of NOB, can run for minutes or more.
+- Settled: `remove 20` takes only 5 mg if that's all the ammonia there is, and the balance and the
+  summary count 5. It's still one removal, with a row labeled `remove 20`, even if it finds nothing.
+  The unused 15 don't wait for later ammonia.
 - There's always a row at the start and at the end, even if `report_every` doesn't divide `duration`.
 - A row shows the water before any entry at the same moment, and every condition at that moment
   reads that same water. The entries then happen in the order of their lines.

@@ -79,7 +79,8 @@ A reading *equals* a limit, or a dose's level, if they differ by at most 1e-12 t
 equals a limit of 0. The water itself isn't altered, and CSV still shows every digit.
 
 **A reading within the solver's error of a limit can fall either way,** and the rest of the run
-follows from it. If a routine matters, see whether it holds at a finer `accuracy`.
+follows from it. If a routine matters, see whether it holds at a finer `accuracy`. That may need a
+larger `tolerance`, since more steps leave more rounding in the residual.
 
 `--summary` prints only this, to compare routines. The first line is there only if there's a
 verdict. It can't be used with `--csv` or `--events`.
