@@ -177,7 +177,8 @@ the tank with it, and a *step* is one move forward in time by the solver.
 - The verdict is "ready" exactly when N tests running have first passed, and the run goes no
   further. That the test comes before the other entries at its moment is only tested.
 - A run that exits with 0 gives the warning for a sensitive plan once if its plan is sensitive, and
-  no other run gives it. What that line says, and which populations it names, is only tested.
+  no other run gives it. That the line reaches standard error, and names the right populations, is
+  only tested.
 - No level at the start, at the end of a step or after an entry is above its highest, before
   rounding. Finding a peak inside a step is only tested, and so is that the highest isn't too high.
 - Each step is given the plan's rate constants, and its *estimated* error in all five amounts meets
@@ -206,4 +207,4 @@ proves that a step conserves nitrogen, or that a run finishes.
   compared with the plain model too.
 - How a water change mixes each form, the order of events at the same moment, and when rows are due.
 - The reading of plans, the text of rows, balances, verdicts, summaries, warnings and aborts, and
-  which exit code a failure gets.
+  which exit code a failure gets. That includes rounding halfway up in the summary and the verdict.
