@@ -42,7 +42,7 @@ a unit, as in `30m`, `12h`, `1.5d` or `6w`.
 | `tolerance` | the largest residual allowed, in mg. Rounding alone leaves about 1e-11 in the example | required |
 | `accuracy` | the relative error allowed in each step, from 1e-10 to 0.01. A whole run's error is usually under 100 times that, but can be thousands of times, and has no bound in a [sensitive plan](#sensitive-plans) | 1e-6 |
 | `start.ammonia`, `start.nitrite`, `start.nitrate` | the water at the start, in mg/L | 0 |
-| `start.aob`, `start.nob` | the bacteria at the start, in mg. A population of 0 never appears | required |
+| `start.aob`, `start.nob` | the nitrogen in the bacteria at the start, in mg. Their dry mass is roughly eight times as much. A population of 0 never appears | required |
 | `fresh.ammonia`, `fresh.nitrite`, `fresh.nitrate` | the water that refills the tank, in mg/L | 0 |
 | `aob.max_growth`, `nob.max_growth` | the growth rate with unlimited food, per day | required |
 | `aob.half_saturation`, `nob.half_saturation` | the food level that gives half that rate, in mg/L | required |
