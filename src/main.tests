@@ -1,8 +1,13 @@
 // These tests run the real main on a simulated machine.
 import server/scenarios { CommandResult, run_command, start_command }
+import ./end_to_end/helpers {
+  boom_and_crash_line, event_rows, expect_output, last_row, read_rows, run_file, run_plan,
+}
 import ./plain_model { MildPlan }
 import ./samples { plan_with }
 import ./sharp_model { SharpPlan }
+
+with scenarios
 
 // It has no bacteria, so its numbers can be worked out by hand.
 const sterile = plan_with([
@@ -12,11 +17,9 @@ const sterile = plan_with([
   "change 50% at 1d",
 ])
 
-fn with_tool(scene: fn()) {
-  scenarios.run(main, autostart: false, files: [("sterile.plan", sterile)], scene)
-}
+pub fn with_tool(scene: fn()) { scenarios.run(main, autostart: false, scene) }
 
-test "prints a table and the balance" with scenarios {
+test "prints a table and the balance" {
   expected = """
             day     ammonia     nitrite     nitrate         AOB         NOB    residual
                      mg N/L      mg N/L      mg N/L        mg N        mg N        mg N
@@ -31,15 +34,12 @@ test "prints a table and the balance" with scenarios {
       - drained         125.0000
       at the end        375.0000
       residual                 0
-
     """
 
-  with_tool(() => {
-    expect run_command("sterile.plan") == CommandResult { stdout: expected }
-  })
+  expect run_file(sterile) == CommandResult { stdout: "{expected}\n" }
 }
 
-test "prints CSV with events, from standard input" with scenarios {
+test "prints CSV with events, from standard input" {
   expected = """
     day,ammonia_mg_l,nitrite_mg_l,nitrate_mg_l,aob_mg,nob_mg,residual_mg,event
     0,2,0,0,0,0,0,
@@ -48,81 +48,63 @@ test "prints CSV with events, from standard input" with scenarios {
     1,1.25,0,2,0,0,0,change 50%
     1.5,1.75,0,2,0,0,0,feed 50
     2,1.75,0,2,0,0,0,
-
     """
 
-  with_tool(() => {
-    expect run_command("- --csv --events", input: sterile) == CommandResult { stdout: expected }
-  })
+  expect_output(sterile, "--csv --events", expected)
 }
 
-test "the table shows events too, and one at the very end counts in the balance" with scenarios {
+test "the table shows events too, and one at the very end counts in the balance" {
   plan = plan_with(["feed 50 at 2d", "feed 7 at 2d1us"])
-  with_tool(() => {
-    lines = run_command("- --events", input: plan).stdout.lines()
-    expect lines[5].words().list().join(" ")
-      == "2.0000 0.5000 0.0000 0.0000 0.0000 0.0000 0 feed 50"
-    expect lines[6] == ""
-    expect lines.has("  + food             50.0000")
-  })
+  lines = run_plan(plan, "--events").stdout.lines()
+  expect lines[5].words().list().join(" ") == "2.0000 0.5000 0.0000 0.0000 0.0000 0.0000 0 feed 50"
+  expect lines[6] == ""
+  expect lines.has("  + food             50.0000")
 }
 
-test "a trace is kept and printed, and not flushed to zero" with scenarios {
+test "a trace is kept and printed, and not flushed to zero" {
   plan = plan_with(["volume = 1", "start.nitrite = 1e-200", "feed 1e-300 at 1d"])
-  with_tool(() => {
-    expect run_command("- --csv", input: plan).stdout.ends_with("\n2,1e-300,1e-200,0,0,0,0,\n")
-  })
-}
-
-// The numbers in a line of CSV, and its event.
-fn read_row(line: Str) -> (List<F64>, Text) {
-  (cells, some(note)) = line.cut_last(',') else panic("a row has commas")
-  (cells.split(',').map(cell => cell.to_float() else panic("a cell is a number")), note)
+  expect run_plan(plan, "--csv").stdout.ends_with("\n2,1e-300,1e-200,0,0,0,0,\n")
 }
 
 fn expect_rows_of_model(plan: MildPlan) {
   expected = plan.story().rows
-  warning = plan.sensitive_names().map(names => sensitivity_warning(names)) else ""
-  with_tool(() => {
-    outcome = run_command("- --csv --events", input: plan.file())
-    expect outcome.exit_code == 0 and outcome.stderr == warning
-    rows = outcome.stdout.lines()[1..].map(read_row)
-    expect rows.size == expected.size
-    for i, (numbers, note) in rows {
-      expect numbers[0] == F64(expected[i].hour) / 24.0 and note == expected[i].note
-      for column, level in expected[i].levels {
-        expect numbers[1 + column].is_near(level, 1e-6 * (level + 0.001))
-      }
+  warning = plan.sensitive_names().map(names => boom_and_crash_line(names)) else ""
+  outcome = run_plan(plan.file(), "--csv --events")
+  expect outcome.exit_code == 0 and outcome.stderr == warning
+  rows = read_rows(outcome.stdout)
+  expect rows.size == expected.size
+  for i, (numbers, note) in rows {
+    expect numbers[0] == F64(expected[i].hour) / 24.0 and note == expected[i].note
+    for column, level in expected[i].levels {
+      expect numbers[1 + column].is_near(level, 1e-6 * (level + 0.001))
     }
-  })
+  }
 }
 
-test "every row agrees with a plain model of the aquarium" (plan: MildPlan) with scenarios {
+test "every row agrees with a plain model of the aquarium" (plan: MildPlan) {
   expect_rows_of_model(plan)
 }
 
-test "so does every row of the fastest plans that the model draws" with scenarios {
+test "so does every row of the fastest plans that the model draws" {
   expect_rows_of_model(plain_model.fed_hourly(each(1..=5)))
 }
 
-test "so does the summary" (plan: MildPlan) with scenarios {
+test "so does the summary" (plan: MildPlan) {
   expected = plan.story()
-  with_tool(() => {
-    lines = run_command("- --summary", input: plan.file()).stdout.lines()
-    figures = 3 + plan.totals_shown()
-    expect lines.size == if expected.verdict is none { figures } else { figures + 1 }
-    if expected.verdict is some(verdict) { expect lines[0] == verdict }
-    numbers = lines.last_items(figures)
-      .map(line => line.words().filter_map(word => word.trim_suffix(",").to_float()))
-    for i in 0..3 {
-      expect numbers[i][0].is_near(expected.highest[i], 0.005 + 1e-4 * expected.highest[i])
-    }
+  lines = run_plan(plan.file(), "--summary").stdout.lines()
+  figures = 3 + plan.totals_shown()
+  expect lines.size == if expected.verdict is none { figures } else { figures + 1 }
+  if expected.verdict is some(verdict) { expect lines[0] == verdict }
+  numbers = lines.last_items(figures)
+    .map(line => line.words().filter_map(word => word.trim_suffix(",").to_float()))
+  for i in 0..3 {
+    expect numbers[i][0].is_near(expected.highest[i], 0.005 + 1e-4 * expected.highest[i])
+  }
 
-    for i in 0..plan.totals_shown() {
-      expect numbers[3 + i][0] == F64(expected.counts[i])
-      expect numbers[3 + i][1].is_near(expected.totals[i], 0.005 + 1e-6 * expected.totals[i])
-    }
-  })
+  for i in 0..plan.totals_shown() {
+    expect numbers[3 + i][0] == F64(expected.counts[i])
+    expect numbers[3 + i][1].is_near(expected.totals[i], 0.005 + 1e-6 * expected.totals[i])
+  }
 }
 
 test "before rounding, the highest levels are right to 0.1% at the default accuracy" (
@@ -138,7 +120,7 @@ test "before rounding, the highest levels are right to 0.1% at the default accur
 
 // The tank has one population and no decay, so Monod's equation gives the exact time at which
 // half of its ammonia is left.
-test "the error follows the plan's accuracy" with scenarios {
+test "the error follows the plan's accuracy" {
   accuracy = each(1e-3, 1e-6, 1e-9)
   lag = 100.0 * 0.02 / (0.01 + 0.02 * 200.0)
   days = ((1.0 + lag) * F64.ln(2.01 / 0.01) - lag * F64.ln(0.5)) / 0.8
@@ -150,40 +132,30 @@ test "the error follows the plan's accuracy" with scenarios {
     "report_every = 1y",
   ])
 
-  with_tool(() => {
-    (numbers, _) = read_row(run_command("- --csv", input: plan).stdout.lines()[2])
-    error = (numbers[1] - 1.0).abs()
+  (numbers, _) = read_rows(run_plan(plan, "--csv").stdout)[1]
+  error = (numbers[1] - 1.0).abs()
 
-    // The lower bound shows that a coarse setting isn't ignored, since it's there to save steps.
-    expect accuracy / 10.0 < error < accuracy * 50.0
-  })
-}
-
-// The numbers in the last row that a plan prints.
-fn last_row(plan: Str) -> List<F64> {
-  lines = run_command("- --csv", input: plan).stdout.lines()
-  read_row(lines[lines.size - 1]).0
+  // The lower bound shows that a coarse setting isn't ignored, since it's there to save steps.
+  expect accuracy / 10.0 < error < accuracy * 50.0
 }
 
 // A food that has nearly run out is a small difference of large amounts, so the water's error is
 // judged against all that's dissolved.
-test "a run agrees with a plain model at any half-saturation" (plan: SharpPlan) with scenarios {
+test "a run agrees with a plain model at any half-saturation" (plan: SharpPlan) {
   expected = plan.final_amounts()
   allowed = 10.0 * plan.accuracy() + 5e-4
-  with_tool(() => {
-    row = last_row(plan.file())
-    for form in 0..3 {
-      expect (100.0 * row[1 + form]).is_near(expected[form], allowed * (expected[..3].sum() + 0.1))
-    }
+  row = last_row(plan.file())
+  for form in 0..3 {
+    expect (100.0 * row[1 + form]).is_near(expected[form], allowed * (expected[..3].sum() + 0.1))
+  }
 
-    for kind in 3..5 {
-      expect row[1 + kind].is_near(expected[kind], allowed * expected[kind])
-    }
-  })
+  for kind in 3..5 {
+    expect row[1 + kind].is_near(expected[kind], allowed * expected[kind])
+  }
 }
 
 // The expected level is from a separate solver, Radau IIA in extended precision.
-test "nitrite that's made faster than the NOB can eat it shows as a spike" with scenarios {
+test "nitrite that's made faster than the NOB can eat it shows as a spike" {
   plan = plan_with([
     "volume = 90",
     "duration = 23d",
@@ -205,12 +177,12 @@ test "nitrite that's made faster than the NOB can eat it shows as a spike" with 
     "feed 200 at 18.5d",
   ])
 
-  with_tool(() => { expect last_row(plan)[2].is_near(0.8457, 0.005) })
+  expect last_row(plan)[2].is_near(0.8457, 0.005)
 }
 
 // There's far more nitrite than they can use from the first instant, so they grow as e^(0.6 t).
 // With 9e-9, RODAS3's two answers for the first step are the same, though both are wrong.
-test "a few NOB in a flood of nitrite grow at their maximum rate, and no faster" with scenarios {
+test "a few NOB in a flood of nitrite grow at their maximum rate, and no faster" {
   (seed, half_saturation, accuracy) = each((0.01, 1e-12, 1e-6), (1e-5, 9e-9, 1e-3))
   plan = plan_with([
     "duration = 1d",
@@ -221,13 +193,11 @@ test "a few NOB in a flood of nitrite grow at their maximum rate, and no faster"
     "nob.half_saturation = {half_saturation}",
   ])
 
-  with_tool(() => {
-    expect (last_row(plan)[5] / seed).is_near(F64.exp(0.6), 0.001)
-  })
+  expect (last_row(plan)[5] / seed).is_near(F64.exp(0.6), 0.001)
 }
 
 // One step for the whole second day would give two answers that agree, and are both 12% too high.
-test "ammonia settles at the right level after a calm tank's water is changed" with scenarios {
+test "ammonia settles at the right level after a calm tank's water is changed" {
   plan = plan_with([
     "accuracy = 1e-3",
     "start.aob = 10",
@@ -243,11 +213,11 @@ test "ammonia settles at the right level after a calm tank's water is changed" w
     "change 100% at 1d",
   ])
 
-  with_tool(() => { expect last_row(plan)[1].is_near(6.92e-4, 5e-6) })
+  expect last_row(plan)[1].is_near(6.92e-4, 5e-6)
 }
 
 // Floats near 2^53 are 2 apart, so the tank's total can't show the second milligram as it should.
-test "a drift past the tolerance aborts with the time and the residual" with scenarios {
+test "a drift past the tolerance aborts with the time and the residual" {
   plan = plan_with([
     "volume = 1",
     "tolerance = 0.5",
@@ -255,99 +225,81 @@ test "a drift past the tolerance aborts with the time and the residual" with sce
     "feed 1 at 6h every 1d",
   ])
 
-  with_tool(() => {
-    outcome = run_command("- --csv", input: plan)
-    expect outcome.exit_code == 1
-    expect outcome.stderr
-      == "nitrify: aborted at day 1.25: nitrogen is out of balance, with a residual of 2 mg (tolerance 0.5 mg)\n"
-    expect outcome.stdout.lines()[1..].map(line => line.cut(',').0).join(" ") == "0 1"
-  })
+  outcome = run_plan(plan, "--csv")
+  expect outcome.exit_code == 1
+  expect outcome.stderr
+    == "nitrify: aborted at day 1.25: nitrogen is out of balance, with a residual of 2 mg (tolerance 0.5 mg)\n"
+  expect outcome.stdout.lines()[1..].map(line => line.cut(',').0).join(" ") == "0 1"
 }
 
-test "a table that aborts keeps its rows, and has no closing balance" with scenarios {
-  with_tool(() => {
-    outcome = run_command("-", input: plan_with(["feed 1e308 at 36h", "feed 1e308 at 36h"]))
-    expect outcome.exit_code == 4
-    expect outcome.stdout.lines()[2..].map(line => line.trim().cut(' ').0).join(" ")
-      == "0.0000 1.0000"
-  })
+test "a table that aborts keeps its rows, and has no closing balance" {
+  outcome = run_plan(plan_with(["feed 1e308 at 36h", "feed 1e308 at 36h"]))
+  expect outcome.exit_code == 4
+  expect outcome.stdout.lines()[2..].map(line => line.trim().cut(' ').0).join(" ")
+    == "0.0000 1.0000"
 }
 
-test "numbers that overflow abort the run" with scenarios {
-  with_tool(() => {
-    outcome = run_command("-", input: plan_with(["feed 1e308 at 0d every 12h"]))
-    expect outcome.exit_code == 4
-    expect outcome.stderr
-      == "nitrify: aborted at day 0: the amounts or rates are too extreme to compute\n"
-  })
+test "numbers that overflow abort the run" {
+  outcome = run_plan(plan_with(["feed 1e308 at 0d every 12h"]))
+  expect outcome.exit_code == 4
+  expect outcome.stderr
+    == "nitrify: aborted at day 0: the amounts or rates are too extreme to compute\n"
 }
 
-test "a concentration that overflows aborts the run, and isn't printed" with scenarios {
+test "a concentration that overflows aborts the run, and isn't printed" {
   plan = plan_with(["volume = 1e-300", "feed 1e10 at 2d"])
-  with_tool(() => {
-    outcome = run_command("- --csv --events", input: plan)
-    expect outcome.stdout.ends_with("\n2,0,0,0,0,0,0,\n")
-    expect outcome.exit_code == 4
-    expect outcome.stderr
-      == "nitrify: aborted at day 2: the amounts or rates are too extreme to compute\n"
-  })
+  outcome = run_plan(plan, "--csv --events")
+  expect outcome.stdout.ends_with("\n2,0,0,0,0,0,0,\n")
+  expect outcome.exit_code == 4
+  expect outcome.stderr
+    == "nitrify: aborted at day 2: the amounts or rates are too extreme to compute\n"
 }
 
-test "so does a total in the closing balance" with scenarios {
+test "so does a total in the closing balance" {
   plan = plan_with(["feed 1e307 at 0d every 1h", "change 100% at 0d every 1h"])
-  with_tool(() => {
-    outcome = run_command("-", input: plan)
-    expect outcome.stdout.lines()[2..].map(line => line.trim().cut(' ').0).join(" ")
-      == "0.0000 1.0000 2.0000"
-    expect outcome.exit_code == 4
-    expect outcome.stderr
-      == "nitrify: aborted at day 2: the amounts or rates are too extreme to compute\n"
-  })
+  outcome = run_plan(plan)
+  expect outcome.stdout.lines()[2..].map(line => line.trim().cut(' ').0).join(" ")
+    == "0.0000 1.0000 2.0000"
+  expect outcome.exit_code == 4
+  expect outcome.stderr
+    == "nitrify: aborted at day 2: the amounts or rates are too extreme to compute\n"
 }
 
-test "a population that starves beyond the range of a float gets a warning" with scenarios {
+test "a population that starves beyond the range of a float gets a warning" {
   name = each("aob", "nob")
   plan = plan_with(["start.{name} = 1", "{name}.decay = 1000"])
-  command = each("-", "- --csv", "- --summary")
-  with_tool(() => {
-    outcome = run_command(command, input: plan)
-    expect outcome.exit_code == 0
-    expect outcome.stderr
-      == "nitrify: warning: a population fell below 1e-290 mg, so whether and when it regrows is unreliable\n"
-  })
+  options = each("", "--csv", "--summary")
+  outcome = run_plan(plan, options)
+  expect outcome.exit_code == 0
+  expect outcome.stderr
+    == "nitrify: warning: a population fell below 1e-290 mg, so whether and when it regrows is unreliable\n"
 }
 
 fn refusal(message: Str) -> CommandResult {
   CommandResult { exit_code: 2, stderr: "nitrify: {message}\n" }
 }
 
-test "bad input is refused before anything is printed" with scenarios {
+test "bad input is refused before anything is printed" {
+  expect run_file("# My tank\nvolme = 1\n")
+    == refusal("tank.plan:2: there's no setting called \"volme\"")
+  expect run_file([u8(0xff)]) == refusal("tank.plan: it isn't UTF-8 text")
+  expect run_plan("") == refusal("standard input: volume isn't set")
   with_tool(() => {
-    scenarios.write_file("typo.plan", "# My tank\nvolme = 1\n")
-    scenarios.write_file("binary.plan", [u8(0xff)])
-    expect run_command("typo.plan") == refusal("typo.plan:2: there's no setting called \"volme\"")
-    expect run_command("binary.plan") == refusal("binary.plan: it isn't UTF-8 text")
-    expect run_command("-", input: "") == refusal("standard input: volume isn't set")
     expect run_command("x") == refusal("\"x\": no such file or folder")
     expect run_command("").exit_code == 2
   })
 }
 
-test "a reader that goes away ends the tool with 141" with scenarios {
+test "a reader that goes away ends the tool with 141" {
   with_tool(() => {
+    scenarios.write_file("sterile.plan", sterile)
     process = start_command("sterile.plan")
     process.close_output()
     expect process.wait_for_exit(1m) == 141
   })
 }
 
-// The day and the event of each row that a plan prints with its events.
-fn event_rows(plan: Str) -> List<Text> {
-  rows = run_command("- --csv --events", input: plan).stdout.lines()[1..].map(read_row)
-  rows.map(((numbers, note)) => "{numbers[0]}:{note}")
-}
-
-test "all the conditions at one moment read the water before any entry then" with scenarios {
+test "all the conditions at one moment read the water before any entry then" {
   hours = each(0, 12, 24)
   plan = plan_with([
     "report_every = 2d",
@@ -360,14 +312,12 @@ test "all the conditions at one moment read the water before any entry then" wit
   ])
 
   (day, just_after) = (to_days(hours * 1h), to_days(hours * 1h + 1us))
-  with_tool(() => {
-    expect event_rows(plan)
-      == ["0:", "{day}:change 100%", "{day}:feed 1", "{just_after}:feed 4", "2:"]
-  })
+  expect event_rows(plan)
+    == ["0:", "{day}:change 100%", "{day}:feed 1", "{just_after}:feed 4", "2:"]
 }
 
 // In floats, 0.1 * 3 / 3 is a little more than 0.1.
-test "CSV shows the rounding that a condition ignores" with scenarios {
+test "CSV shows the rounding that a condition ignores" {
   plan = plan_with([
     "volume = 3",
     "start.nitrate = 0.1",
@@ -376,13 +326,11 @@ test "CSV shows the rounding that a condition ignores" with scenarios {
     "feed 3 at 2d if nitrate < 0.10000000000000002",
   ])
 
-  with_tool(() => {
-    expect last_row(plan)[3] == 0.10000000000000002
-    expect event_rows(plan) == ["0:", "1:", "2:"]
-  })
+  expect last_row(plan)[3] == 0.10000000000000002
+  expect event_rows(plan) == ["0:", "1:", "2:"]
 }
 
-test "a dose tops up what earlier lines left, and counts as food" with scenarios {
+test "a dose tops up what earlier lines left, and counts as food" {
   plan = plan_with([
     "start.ammonia = 3",
     "dose 2 at 0d every 1d",
@@ -391,13 +339,11 @@ test "a dose tops up what earlier lines left, and counts as food" with scenarios
     "dose 1 at 1d",
   ])
 
-  with_tool(() => {
-    expect event_rows(plan) == ["0:", "1:", "1:change 75%", "1:dose 1.5", "2:", "2:dose 2"]
-    expect run_command("-", input: plan).stdout.lines().has("  + food            125.0000")
-  })
+  expect event_rows(plan) == ["0:", "1:", "1:change 75%", "1:dose 1.5", "2:", "2:dose 2"]
+  expect run_plan(plan).stdout.lines().has("  + food            125.0000")
 }
 
-test "a routine that never passes its test is not ready by the end" with scenarios {
+test "a routine that never passes its test is not ready by the end" {
   plan = plan_with([
     "volume = 64",
     "duration = 3d",
@@ -431,15 +377,12 @@ test "a routine that never passes its test is not ready by the end" with scenari
       residual                 0
 
     not ready by day 3.00
-
     """
 
-  with_tool(() => {
-    expect run_command("- --events", input: plan) == CommandResult { stdout: expected }
-  })
+  expect_output(plan, "--events", expected)
 }
 
-test "a tank that's ready ends the run before any entry at that moment" with scenarios {
+test "a tank that's ready ends the run before any entry at that moment" {
   plan = plan_with([
     "volume = 64",
     "duration = 10d",
@@ -458,15 +401,12 @@ test "a tank that's ready ends the run before any entry at that moment" with sce
     2,1,0,0,0,0,0,
     2,0.5,0,0,0,0,0,change 50%
     3,0.5,0,0,0,0,0,
-
     """
 
-  with_tool(() => {
-    expect run_command("- --csv --events", input: plan) == CommandResult { stdout: expected }
-  })
+  expect_output(plan, "--csv --events", expected)
 }
 
-test "there's one last row, even if a report is due when the tank is ready" with scenarios {
+test "there's one last row, even if a report is due when the tank is ready" {
   (time, rows, day) = each(
     ("0d", "0:", "0.00"),
     ("3h", "0: 0.125:", "0.13"),
@@ -475,34 +415,28 @@ test "there's one last row, even if a report is due when the tank is ready" with
   )
 
   plan = plan_with(["feed 500 at {time}", "ready after 1 at {time} if ammonia < 1"])
-  with_tool(() => {
-    expect event_rows(plan).join(" ") == rows
-    outcome = run_command("-", input: plan)
-    expect outcome.exit_code == 0 and outcome.stdout.ends_with(" 0\n\nready on day {day}\n")
-  })
+  expect event_rows(plan).join(" ") == rows
+  outcome = run_plan(plan)
+  expect outcome.exit_code == 0 and outcome.stdout.ends_with(" 0\n\nready on day {day}\n")
 }
 
-test "a plan whose tests stop early, or never start, still runs to its end" with scenarios {
+test "a plan whose tests stop early, or never start, still runs to its end" {
   times = each("at 1d", "at 0d every 1h until 1h", "at 3d every 1d")
-  with_tool(() => {
-    outcome = run_command("-", input: plan_with(["ready after 3 {times} if ammonia < 1"]))
-    expect outcome.exit_code == 0 and outcome.stdout.ends_with("\n\nnot ready by day 2.00\n")
-  })
+  outcome = run_plan(plan_with(["ready after 3 {times} if ammonia < 1"]))
+  expect outcome.exit_code == 0 and outcome.stdout.ends_with("\n\nnot ready by day 2.00\n")
 }
 
-test "a run that aborts has no verdict, even if the tank was ready" with scenarios {
+test "a run that aborts has no verdict, even if the tank was ready" {
   plan = plan_with([
     "feed 1e307 at 0d every 1h",
     "change 100% at 0d every 1h",
     "ready after 1 at 36h if ammonia < 1",
   ])
 
-  with_tool(() => {
-    outcome = run_command("-", input: plan)
-    expect outcome.exit_code == 4 and not outcome.stdout.contains("ready")
-    expect outcome.stderr
-      == "nitrify: aborted at day 1.5: the amounts or rates are too extreme to compute\n"
-  })
+  outcome = run_plan(plan)
+  expect outcome.exit_code == 4 and not outcome.stdout.contains("ready")
+  expect outcome.stderr
+    == "nitrify: aborted at day 1.5: the amounts or rates are too extreme to compute\n"
 }
 
 const keepers_routine: List<Str> = [
@@ -520,13 +454,8 @@ const keepers_routine: List<Str> = [
   "ready after 2 at 1d every 1d if ammonia < 0.25 and nitrite < 0.25",
 ]
 
-fn expect_summary(plan: Str, expected: Str) {
-  with_tool(() => {
-    expect run_command("- --summary", input: plan) == CommandResult { stdout: "{expected}\n" }
-  })
-}
-
-test "summarizes a keeper's routine" with scenarios {
+test "summarizes a keeper's routine" {
+  plan = plan_with(keepers_routine + ["accuracy = 1e-9", "start.aob = 0.008"])
   expected = """
     ready on day 33.00
     highest ammonia: 2.00 mg N/L
@@ -537,10 +466,10 @@ test "summarizes a keeper's routine" with scenarios {
     water changes: 5, 250.00 liters in all
     """
 
-  expect_summary(plan_with(keepers_routine + ["accuracy = 1e-9", "start.aob = 0.008"]), expected)
+  expect_output(plan, "--summary", expected)
 }
 
-test "the highest levels cover the time between rows" with scenarios {
+test "the highest levels cover the time between rows" {
   plan = plan_with([
     "duration = 40d",
     "report_every = 40d",
@@ -565,10 +494,10 @@ test "the highest levels cover the time between rows" with scenarios {
     water changes: 1, 25.00 liters in all
     """
 
-  expect_summary(plan, expected)
+  expect_output(plan, "--summary", expected)
 }
 
-test "and the water between two entries at one moment" with scenarios {
+test "and the water between two entries at one moment" {
   plan = plan_with([
     "volume = 64",
     "duration = 10d",
@@ -589,10 +518,10 @@ test "and the water between two entries at one moment" with scenarios {
     water changes: 2, 112.00 liters in all
     """
 
-  expect_summary(plan, expected)
+  expect_output(plan, "--summary", expected)
 }
 
-test "a dose that's skipped isn't counted" with scenarios {
+test "a dose that's skipped isn't counted" {
   plan = plan_with([
     "volume = 64",
     "duration = 4d",
@@ -611,52 +540,44 @@ test "a dose that's skipped isn't counted" with scenarios {
     water changes: 2, 64.00 liters in all
     """
 
-  expect_summary(plan, expected)
+  expect_output(plan, "--summary", expected)
 }
 
-test "a run that aborts prints no summary" with scenarios {
+test "a run that aborts prints no summary" {
   plan = plan_with(keepers_routine + ["tolerance = 0", "start.aob = 0.01"])
-  with_tool(() => {
-    outcome = run_command("- --summary", input: plan)
-    expect outcome.exit_code == 1 and outcome.stdout == "" and outcome.stderr.contains("residual")
-  })
+  outcome = run_plan(plan, "--summary")
+  expect outcome.exit_code == 1 and outcome.stdout == "" and outcome.stderr.contains("residual")
 }
 
-test "nor does one whose highest level or total has overflowed" with scenarios {
+test "nor does one whose highest level or total has overflowed" {
   (first, second) = each(
     ("volume = 1e-300", "feed 1e10 at 2d"),
     ("volume = 1e308", "change 100% at 1d every 1d"),
     ("dose 1e305 at 0d every 1h", "change 100% at 0d every 1h"),
   )
 
-  with_tool(() => {
-    expect run_command("- --summary", input: plan_with([first, second])) == CommandResult {
-      exit_code: 4,
-      stderr: "nitrify: aborted at day 2: the amounts or rates are too extreme to compute\n",
-    }
-  })
+  expect run_plan(plan_with([first, second]), "--summary") == CommandResult {
+    exit_code: 4,
+    stderr: "nitrify: aborted at day 2: the amounts or rates are too extreme to compute\n",
+  }
 }
 
-test "--summary is refused with --csv or --events" with scenarios {
+test "--summary is refused with --csv or --events" {
   other = each("--csv", "--events")
-  with_tool(() => {
-    outcome = run_command("sterile.plan --summary {other}")
-    expect outcome.exit_code == 2 and outcome.stdout == ""
-    expect outcome.stderr.contains("--summary can't be used with --csv or --events")
-  })
+  outcome = run_file(sterile, "--summary {other}")
+  expect outcome.exit_code == 2 and outcome.stdout == ""
+  expect outcome.stderr.contains("--summary can't be used with --csv or --events")
 }
 
-test "a mistake in a condition is reported with its line" with scenarios {
+test "a mistake in a condition is reported with its line" {
   plan = plan_with(["dose 2 at 0d every 1d if ammonia <= 0.25"])
-  with_tool(() => {
-    expect run_command("-", input: plan) == refusal(
-      "standard input:13: the condition should be ammonia, nitrite or nitrate, then < or >, then a level, with \"and\" before any more, but is \"ammonia <= 0.25\""
-    )
-  })
+  expect run_plan(plan) == refusal(
+    "standard input:13: the condition should be ammonia, nitrite or nitrate, then < or >, then a level, with \"and\" before any more, but is \"ammonia <= 0.25\""
+  )
 }
 
 // It's the spike in peaks.tests, which is over before the solver's first step ends.
-test "the highest levels cover the time within a step" with scenarios {
+test "the highest levels cover the time within a step" {
   plan = plan_with([
     "volume = 1",
     "start.aob = 2",
@@ -670,13 +591,10 @@ test "the highest levels cover the time within a step" with scenarios {
     "dose 4 at 1d",
   ])
 
-  with_tool(() => {
-    expect run_command("- --summary", input: plan).stdout.lines()[1]
-      == "highest nitrite: 2.00 mg N/L"
-  })
+  expect run_plan(plan, "--summary").stdout.lines()[1] == "highest nitrite: 2.00 mg N/L"
 }
 
-test "a removal has a row, and a line in the closing balance" with scenarios {
+test "a removal has a row, and a line in the closing balance" {
   plan = plan_with([
     "volume = 64",
     "duration = 3d",
@@ -712,15 +630,12 @@ test "a removal has a row, and a line in the closing balance" with scenarios {
       - removed          64.0000
       at the end        303.0000
       residual                 0
-
     """
 
-  with_tool(() => {
-    expect run_command("- --events", input: plan) == CommandResult { stdout: expected }
-  })
+  expect_output(plan, "--events", expected)
 }
 
-test "a removal goes by the moment's reading, and happens in the order of its line" with scenarios {
+test "a removal goes by the moment's reading, and happens in the order of its line" {
   plan = plan_with([
     "volume = 64",
     "duration = 3d",
@@ -740,15 +655,12 @@ test "a removal goes by the moment's reading, and happens in the order of its li
     1,1.5,0,4,0,0,0,dose 1.5
     2,1.5,0,4,0,0,0,
     3,1.5,0,4,0,0,0,
-
     """
 
-  with_tool(() => {
-    expect run_command("- --csv --events", input: plan) == CommandResult { stdout: expected }
-  })
+  expect_output(plan, "--csv --events", expected)
 }
 
-test "removals can make a tank ready, and then they stop" with scenarios {
+test "removals can make a tank ready, and then they stop" {
   plan = plan_with([
     "volume = 64",
     "duration = 10d",
@@ -775,12 +687,9 @@ test "removals can make a tank ready, and then they stop" with scenarios {
       residual                 0
 
     ready on day 4.00
-
     """
 
-  with_tool(() => {
-    expect run_command("-", input: plan) == CommandResult { stdout: expected }
-  })
+  expect_output(plan, "", expected)
 }
 
 // It finds 5 mg at its first time, and none at its second. The feeding after it is left whole.
@@ -792,7 +701,7 @@ const oversized_removal = plan_with([
   "feed 10 at 2d",
 ])
 
-test "a removal that's too large takes what's there, and the rest is unused" with scenarios {
+test "a removal that's too large takes what's there, and the rest is unused" {
   expected = """
     day,ammonia_mg_l,nitrite_mg_l,nitrate_mg_l,aob_mg,nob_mg,residual_mg,event
     0,0.5,3,0,0,0,0,
@@ -801,34 +710,25 @@ test "a removal that's too large takes what's there, and the rest is unused" wit
     2,0,3,0,0,0,0,
     2,0,3,0,0,0,0,remove 20
     2,1,3,0,0,0,0,feed 10
-
     """
 
-  with_tool(() => {
-    expect run_command("- --csv --events", input: oversized_removal)
-      == CommandResult { stdout: expected }
-    expect run_command("-", input: oversized_removal).stdout.contains("- removed           5.0000")
-  })
+  expect_output(oversized_removal, "--csv --events", expected)
+  expect run_plan(oversized_removal).stdout.contains("- removed           5.0000")
 }
 
-test "the balance has a line for a removal that never happens" with scenarios {
+test "the balance has a line for a removal that never happens" {
   plan = plan_with([each("remove 8 at 1d if ammonia > 2", "remove 8 at 5d")])
-  with_tool(() => {
-    expect run_command("-", input: plan).stdout.lines().has("  - removed           0.0000")
-  })
+  expect run_plan(plan).stdout.lines().has("  - removed           0.0000")
 }
 
-test "a mistake in a removal's amount is reported with its line" with scenarios {
+test "a mistake in a removal's amount is reported with its line" {
   amount = each("25%", "-8")
   plan = plan_with(["remove 8 at 0d", "remove {amount} at 1d"])
-  with_tool(() => {
-    expect run_command("-", input: plan) == refusal(
-      "standard input:14: remove should be a number that's 0 or more, but is \"{amount}\""
-    )
-  })
+  expect run_plan(plan)
+    == refusal("standard input:14: remove should be a number that's 0 or more, but is \"{amount}\"")
 }
 
-test "summarizes a routine that uses a remover" with scenarios {
+test "summarizes a routine that uses a remover" {
   plan = plan_with([
     "duration = 60d",
     "report_every = 10d",
@@ -854,10 +754,10 @@ test "summarizes a routine that uses a remover" with scenarios {
     removals: 15, 300.00 mg N in all
     """
 
-  expect_summary(plan, expected)
+  expect_output(plan, "--summary", expected)
 }
 
-test "a removal of 0 is counted, and none lowers the food or the highest ammonia" with scenarios {
+test "a removal of 0 is counted, and none lowers the food or the highest ammonia" {
   plan = plan_with([
     "volume = 64",
     "start.ammonia = 1",
@@ -876,10 +776,10 @@ test "a removal of 0 is counted, and none lowers the food or the highest ammonia
     removals: 2, 96.50 mg N in all
     """
 
-  expect_summary(plan, expected)
+  expect_output(plan, "--summary", expected)
 }
 
-test "the summary has a line for removals that never happen" with scenarios {
+test "the summary has a line for removals that never happen" {
   plan = plan_with([
     "volume = 64",
     "start.ammonia = 1",
@@ -897,11 +797,11 @@ test "the summary has a line for removals that never happen" with scenarios {
     removals: 0, 0.00 mg N in all
     """
 
-  expect_summary(plan, expected)
+  expect_output(plan, "--summary", expected)
 }
 
 // Floats near 1e16 are 2 apart, so the second tank's ammonia doesn't show what was taken.
-test "the summary counts what the removals took, as the balance does" with scenarios {
+test "the summary counts what the removals took, as the balance does" {
   (plan, line) = each(
     (oversized_removal, "removals: 2, 5.00 mg N in all"),
     (
@@ -910,13 +810,7 @@ test "the summary counts what the removals took, as the balance does" with scena
     ),
   )
 
-  with_tool(() => {
-    expect run_command("- --summary", input: plan).stdout.ends_with("\n{line}\n")
-  })
-}
-
-fn sensitivity_warning(names: Str) -> Text {
-  "nitrify: warning: this plan is sensitive, since its {names} can boom and crash, so the levels and any verdict may be far off\n"
+  expect run_plan(plan, "--summary").stdout.ends_with("\n{line}\n")
 }
 
 const boom_and_crash: List<Str> = [
@@ -937,15 +831,13 @@ const boom_and_crash: List<Str> = [
 ]
 
 // The ammonia on day 350 is really 4.06 mg/L, but the solver's error can hide all of it.
-test "a verdict on bacteria that boom and crash comes with a warning" with scenarios {
+test "a verdict on bacteria that boom and crash comes with a warning" {
   plan = plan_with(boom_and_crash + ["duration = 365d", "ready after 1 at 350d if ammonia < 0.25"])
-  with_tool(() => {
-    outcome = run_command("-", input: plan)
-    expect outcome.exit_code == 0 and outcome.stderr == sensitivity_warning("AOB and NOB")
-  })
+  outcome = run_plan(plan)
+  expect outcome.exit_code == 0 and outcome.stderr == boom_and_crash_line("AOB and NOB")
 }
 
-test "so does their summary, even of a short run at a fine accuracy" with scenarios {
+test "so does their summary, even of a short run at a fine accuracy" {
   plan = plan_with(boom_and_crash + ["duration = 35d", "accuracy = 1e-9"])
   expected = """
     highest ammonia: 4.00 mg N/L
@@ -954,16 +846,12 @@ test "so does their summary, even of a short run at a fine accuracy" with scenar
     feedings: 0, 0.00 mg N in all
     doses: 5, 1600.48 mg N in all
     water changes: 5, 250.00 liters in all
-
     """
 
-  with_tool(() => {
-    expect run_command("- --summary", input: plan)
-      == CommandResult { stdout: expected, stderr: sensitivity_warning("AOB and NOB") }
-  })
+  expect_output(plan, "--summary", expected, warnings: boom_and_crash_line("AOB and NOB"))
 }
 
-test "a sensitive plan gets its warning, even if the tank is ready at once" with scenarios {
+test "a sensitive plan gets its warning, even if the tank is ready at once" {
   plan = plan_with([
     "volume = 64",
     "duration = 1d",
@@ -976,13 +864,9 @@ test "a sensitive plan gets its warning, even if the tank is ready at once" with
   expected = """
     day,ammonia_mg_l,nitrite_mg_l,nitrate_mg_l,aob_mg,nob_mg,residual_mg,event
     0,1,0,0,0,1,0,
-
     """
 
-  with_tool(() => {
-    expect run_command("- --csv", input: plan)
-      == CommandResult { stdout: expected, stderr: sensitivity_warning("NOB") }
-  })
+  expect_output(plan, "--csv", expected, warnings: boom_and_crash_line("NOB"))
 }
 
 // The rates are in tenths, so that a decay is often just half of the growth, or all of it.
@@ -994,7 +878,7 @@ test "a run warns of just the populations that are sensitive, in any style and a
   aob: Culture,
   nob: Culture,
   digits: AccuracyDigits,
-) with scenarios {
+) {
   var lines: List<Text> = ["start.ammonia = 2", "accuracy = 1e-{digits}"], names = List<Text>()
   for (name, culture) in [("aob", aob), ("nob", nob)] {
     lines.push("start.{name} = {if culture.is_seeded { "1e-9" } else { "0" }}")
@@ -1005,16 +889,14 @@ test "a run warns of just the populations that are sensitive, in any style and a
     }
   }
 
-  expected = if names.is_empty() { "" } else { sensitivity_warning(names.join(" and ")) }
-  with_tool(() => {
-    for command in ["-", "- --events", "- --csv", "- --summary"] {
-      outcome = run_command(command, input: plan_with(lines.map(line => line[..])))
-      expect outcome.exit_code == 0 and outcome.stderr == expected
-    }
-  })
+  expected = if names.is_empty() { "" } else { boom_and_crash_line(names.join(" and ")) }
+  for options in ["", "--events", "--csv", "--summary"] {
+    outcome = run_plan(plan_with(lines.map(line => line[..])), options)
+    expect outcome.exit_code == 0 and outcome.stderr == expected
+  }
 }
 
-test "a decay of just half the growth, or all of it, isn't sensitive" with scenarios {
+test "a decay of just half the growth, or all of it, isn't sensitive" {
   name = each("aob", "nob")
   (max_growth, decay, is_sensitive) = each(
     ("0.6", "0.3", false),
@@ -1026,34 +908,30 @@ test "a decay of just half the growth, or all of it, isn't sensitive" with scena
 
   plan =
     plan_with(["start.{name} = 1", "{name}.max_growth = {max_growth}", "{name}.decay = {decay}"])
-  expected = if is_sensitive { sensitivity_warning(name.upper_ascii()) } else { "" }
-  with_tool(() => { expect run_command("-", input: plan).stderr == expected })
+  expected = if is_sensitive { boom_and_crash_line(name.upper_ascii()) } else { "" }
+  expect run_plan(plan).stderr == expected
 }
 
-test "a sensitive plan that loses a population gets both warnings" with scenarios {
+test "a sensitive plan that loses a population gets both warnings" {
   plan = plan_with(["start.aob = 1", "aob.decay = 0.5", "start.nob = 1", "nob.decay = 1000"])
-  with_tool(() => {
-    expect run_command("-", input: plan).stderr
-      == "nitrify: {report.lost_population_warning()}\n{sensitivity_warning("AOB")}"
-  })
+  expect run_plan(plan).stderr
+    == "nitrify: {report.lost_population_warning()}\n{boom_and_crash_line("AOB")}"
 }
 
 // The second plan gets through its last day, and then has a total that's too large to print.
-test "a sensitive run that aborts has only its error" with scenarios {
+test "a sensitive run that aborts has only its error" {
   (first, second, exit_code) = each(
     ("tolerance = 0", "start.ammonia = 2", 1),
     ("volume = 1e308", "change 100% at 1d every 1d", 4),
   )
 
   plan = plan_with(["start.aob = 1", "aob.decay = 0.5", first, second])
-  with_tool(() => {
-    outcome = run_command("- --summary", input: plan)
-    expect outcome.exit_code == exit_code and not outcome.stderr.contains("sensitive")
-  })
+  outcome = run_plan(plan, "--summary")
+  expect outcome.exit_code == exit_code and not outcome.stderr.contains("sensitive")
 }
 
 // In floats, 0.2 * 96 / 96 is a little more than 0.2.
-test "a level that starts on a limit isn't above it" with scenarios {
+test "a level that starts on a limit isn't above it" {
   plan = plan_with([
     "volume = 96",
     "duration = 1d",
@@ -1071,11 +949,11 @@ test "a level that starts on a limit isn't above it" with scenarios {
     removals: 0, 0.00 mg N in all
     """
 
-  expect_summary(plan, expected)
+  expect_output(plan, "--summary", expected)
 }
 
 // And 1 - 0.8 is a little less.
-test "a level that's diluted to a limit isn't below it, and needs no dose" with scenarios {
+test "a level that's diluted to a limit isn't below it, and needs no dose" {
   plan = plan_with([
     "duration = 1d",
     "start.ammonia = 1",
@@ -1094,10 +972,10 @@ test "a level that's diluted to a limit isn't below it, and needs no dose" with 
     water changes: 1, 80.00 liters in all
     """
 
-  expect_summary(plan, expected)
+  expect_output(plan, "--summary", expected)
 }
 
-test "a level equals a limit within 1e-12 times it, so only 0 equals 0" with scenarios {
+test "a level equals a limit within 1e-12 times it, so only 0 equals 0" {
   plan = plan_with([
     "volume = 96",
     "duration = 1d",
@@ -1119,7 +997,7 @@ test "a level equals a limit within 1e-12 times it, so only 0 equals 0" with sce
     water changes: 0, 0.00 liters in all
     """
 
-  expect_summary(plan, expected)
+  expect_output(plan, "--summary", expected)
 }
 
 type Hundredths = Int where 1 <= it <= 1000
@@ -1132,7 +1010,7 @@ test "conditions, tests and doses go by the true level, and not by its rounding"
   start: Hundredths,
   volume: Deciliters,
   percent: PercentChanged,
-) with scenarios {
+) {
   cases = [
     (-11, "0.75:remove 1: 2:"),
     (-9, "1: 2:"),
@@ -1141,28 +1019,26 @@ test "conditions, tests and doses go by the true level, and not by its rounding"
     (11, "0.5:dose 0.75:feed 1:"),
   ]
 
-  with_tool(() => {
-    for (parts, rows) in cases {
-      limit = "{start * (100 - percent) * (10_000_000_000_000 + parts)}e-17"
-      plan = plan_with([
-        "volume = {volume}e-1",
-        "start.ammonia = {start}e-2",
-        "start.nitrite = {start}e-2",
-        "start.nitrate = {start}e-2",
-        "change {percent}% at 0d",
-        "dose {limit} at 12h",
-        "remove 1 at 18h if nitrite > {limit}",
-        "feed 1 at 18h if nitrite < {limit}",
-        "ready after 1 at 1d if nitrate < {limit}",
-      ])
+  for (parts, rows) in cases {
+    limit = "{start * (100 - percent) * (10_000_000_000_000 + parts)}e-17"
+    plan = plan_with([
+      "volume = {volume}e-1",
+      "start.ammonia = {start}e-2",
+      "start.nitrite = {start}e-2",
+      "start.nitrate = {start}e-2",
+      "change {percent}% at 0d",
+      "dose {limit} at 12h",
+      "remove 1 at 18h if nitrite > {limit}",
+      "feed 1 at 18h if nitrite < {limit}",
+      "ready after 1 at 1d if nitrate < {limit}",
+    ])
 
-      expect event_rows(plan)[2..].map(row => row.cut(' ').0).join(" ") == rows
-    }
-  })
+    expect event_rows(plan)[2..].map(row => row.cut(' ').0).join(" ") == rows
+  }
 }
 
 // The nearest float to each of these halfway numbers is a little under it.
-test "the verdict and the totals round halfway up" with scenarios {
+test "the verdict and the totals round halfway up" {
   plan = plan_with([
     "volume = 54.5",
     "duration = 1d",
@@ -1184,11 +1060,10 @@ test "the verdict and the totals round halfway up" with scenarios {
     removals: 1, 1.01 mg N in all
     """
 
-  expect_summary(plan, expected)
+  expect_output(plan, "--summary", expected)
 }
 
-test "so do the highest levels, but a number that's 1e-8 short of halfway goes down"
-    with scenarios {
+test "so do the highest levels, but a number that's 1e-8 short of halfway goes down" {
   plan = plan_with([
     "duration = 1d",
     "start.ammonia = 1",
@@ -1206,16 +1081,13 @@ test "so do the highest levels, but a number that's 1e-8 short of halfway goes d
     water changes: 0, 0.00 liters in all
     """
 
-  expect_summary(plan, expected)
+  expect_output(plan, "--summary", expected)
 }
 
 // They come to 23435.675 mg. Added one by one in floats, they fall 4e-9 short of that.
-test "a year of hourly feedings rounds halfway up too" with scenarios {
+test "a year of hourly feedings rounds halfway up too" {
   plan = plan_with(["duration = 1y", "feed 2.675 at 0d every 1h"])
-  with_tool(() => {
-    expect run_command("- --summary", input: plan).stdout.lines()[3]
-      == "feedings: 8761, 23435.68 mg N in all"
-  })
+  expect run_plan(plan, "--summary").stdout.lines()[3] == "feedings: 8761, 23435.68 mg N in all"
 }
 
 type UpToAThousand = Int where 0 <= it <= 100_000  // in hundredths
@@ -1224,41 +1096,34 @@ fn in_hundredths(n: Int) -> Text { "{n / 100}.{(n % 100).zero_pad(2)}" }
 
 test "every number in the summary rounds up from 1e-9 below halfway, and not from further" (
   below: UpToAThousand,
-) with scenarios {
-  with_tool(() => {
-    for offset in [-40_000_000, -11, -9, 0, 9, 11, 50_000_000] {
-      digits = below * 100_000_000 + 50_000_000 + offset
-      x = "{digits / 10_000_000_000}.{(digits % 10_000_000_000).zero_pad(10)}"
-      shown = in_hundredths(if offset < -10 { below } else { below + 1 })
-      plan = plan_with([
-        "volume = 1",
-        "duration = {x}d",
-        "report_every = 9y",
-        "start.nitrite = {x}",
-        "start.nitrate = {x}",
-        "dose {x} at 0d",
-        "remove {x} at 0d",
-        "feed {x} at 0d",
-        "ready after 1 at 0d if ammonia > 0",
-      ])
+) {
+  for offset in [-40_000_000, -11, -9, 0, 9, 11, 50_000_000] {
+    digits = below * 100_000_000 + 50_000_000 + offset
+    x = "{digits / 10_000_000_000}.{(digits % 10_000_000_000).zero_pad(10)}"
+    shown = in_hundredths(if offset < -10 { below } else { below + 1 })
+    plan = plan_with([
+      "volume = 1",
+      "duration = {x}d",
+      "report_every = 9y",
+      "start.nitrite = {x}",
+      "start.nitrate = {x}",
+      "dose {x} at 0d",
+      "remove {x} at 0d",
+      "feed {x} at 0d",
+      "ready after 1 at 0d if ammonia > 0",
+    ])
 
-      words = run_command("- --summary", input: plan).stdout.words().map(word => "{word}")
-      expect words.filter(word => word.has('.')) == List.filled(6, shown) + ["0.00", shown]
-      expect run_command("-", input: plan).stdout.ends_with("\nnot ready by day {shown}\n")
-      expect run_command("- --summary", input: plan_with([
-        "volume = {x}",
-        "change 100% at 0d",
-      ])).stdout.ends_with("\nwater changes: 1, {shown} liters in all\n")
-    }
-  })
+    words = run_plan(plan, "--summary").stdout.words().map(word => "{word}")
+    expect words.filter(word => word.has('.')) == List.filled(6, shown) + ["0.00", shown]
+    expect run_plan(plan).stdout.ends_with("\nnot ready by day {shown}\n")
+    expect run_plan(plan_with(["volume = {x}", "change 100% at 0d"]), "--summary").stdout
+      .ends_with("\nwater changes: 1, {shown} liters in all\n")
+  }
 }
 
-test "a water change that's too small to tell from 0% is a mistake" with scenarios {
+test "a water change that's too small to tell from 0% is a mistake" {
   share = each("1e-400%", "1e-323%")
   plan = plan_with(["duration = 1d", "change 0% at 0d", "change {share} at 1d"])
-  with_tool(() => {
-    scenarios.write_file("tank.plan", plan)
-    expect run_command("tank.plan")
-      == refusal("tank.plan:14: change is too small to tell from 0, at \"{share}\"")
-  })
+  expect run_file(plan)
+    == refusal("tank.plan:14: change is too small to tell from 0, at \"{share}\"")
 }
