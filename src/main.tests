@@ -19,7 +19,7 @@ const sterile = plan_with([
 
 pub fn with_tool(scene: fn()) { scenarios.run(main, autostart: false, scene) }
 
-test "prints a table and the balance" {
+test "a plan in a file gives a table and the balance" {
   expected = """
             day     ammonia     nitrite     nitrate         AOB         NOB    residual
                      mg N/L      mg N/L      mg N/L        mg N        mg N        mg N
@@ -39,7 +39,7 @@ test "prints a table and the balance" {
   expect run_file(sterile) == CommandResult { stdout: "{expected}\n" }
 }
 
-test "prints CSV with events, from standard input" {
+test "a plan on standard input gives CSV with its events" {
   expected = """
     day,ammonia_mg_l,nitrite_mg_l,nitrate_mg_l,aob_mg,nob_mg,residual_mg,event
     0,2,0,0,0,0,0,
@@ -53,7 +53,7 @@ test "prints CSV with events, from standard input" {
   expect_output(sterile, "--csv --events", expected)
 }
 
-test "the table shows events too, and one at the very end counts in the balance" {
+test "an event at the very end has a row in the table, and counts in the balance" {
   plan = plan_with(["feed 50 at 2d", "feed 7 at 2d1us"])
   lines = run_plan(plan, "--events").stdout.lines()
   expect lines[5].words().list().join(" ") == "2.0000 0.5000 0.0000 0.0000 0.0000 0.0000 0 feed 50"
@@ -85,11 +85,11 @@ test "every row agrees with a plain model of the aquarium" (plan: MildPlan) {
   expect_rows_of_model(plan)
 }
 
-test "so does every row of the fastest plans that the model draws" {
+test "every row agrees with the plain model for the fastest plans that it draws" {
   expect_rows_of_model(plain_model.fed_hourly(each(1..=5)))
 }
 
-test "so does the summary" (plan: MildPlan) {
+test "the summary agrees with a plain model of the aquarium" (plan: MildPlan) {
   expected = plan.story()
   lines = run_plan(plan.file(), "--summary").stdout.lines()
   figures = 3 + plan.totals_shown()
@@ -255,7 +255,7 @@ test "a concentration that overflows aborts the run, and isn't printed" {
     == "nitrify: aborted at day 2: the amounts or rates are too extreme to compute\n"
 }
 
-test "so does a total in the closing balance" {
+test "a total in the closing balance that overflows aborts the run" {
   plan = plan_with(["feed 1e307 at 0d every 1h", "change 100% at 0d every 1h"])
   outcome = run_plan(plan)
   expect outcome.stdout.lines()[2..].map(line => line.trim().cut(' ').0).join(" ")
@@ -454,7 +454,7 @@ const keepers_routine: List<Str> = [
   "ready after 2 at 1d every 1d if ammonia < 0.25 and nitrite < 0.25",
 ]
 
-test "summarizes a keeper's routine" {
+test "the summary of a keeper's routine has its verdict, highest levels and totals" {
   plan = plan_with(keepers_routine + ["accuracy = 1e-9", "start.aob = 0.008"])
   expected = """
     ready on day 33.00
@@ -497,7 +497,7 @@ test "the highest levels cover the time between rows" {
   expect_output(plan, "--summary", expected)
 }
 
-test "and the water between two entries at one moment" {
+test "the highest levels cover the water between two entries at one moment" {
   plan = plan_with([
     "volume = 64",
     "duration = 10d",
@@ -521,7 +521,7 @@ test "and the water between two entries at one moment" {
   expect_output(plan, "--summary", expected)
 }
 
-test "a dose that's skipped isn't counted" {
+test "the summary doesn't count a dose that's skipped" {
   plan = plan_with([
     "volume = 64",
     "duration = 4d",
@@ -549,7 +549,7 @@ test "a run that aborts prints no summary" {
   expect outcome.exit_code == 1 and outcome.stdout == "" and outcome.stderr.contains("residual")
 }
 
-test "nor does one whose highest level or total has overflowed" {
+test "a highest level or a total that overflows aborts the run, with no summary" {
   (first, second) = each(
     ("volume = 1e-300", "feed 1e10 at 2d"),
     ("volume = 1e308", "change 100% at 1d every 1d"),
@@ -728,7 +728,7 @@ test "a mistake in a removal's amount is reported with its line" {
     == refusal("standard input:14: remove should be a number that's 0 or more, but is \"{amount}\"")
 }
 
-test "summarizes a routine that uses a remover" {
+test "the summary of a routine with a remover ends with its removals" {
   plan = plan_with([
     "duration = 60d",
     "report_every = 10d",
@@ -837,7 +837,7 @@ test "a verdict on bacteria that boom and crash comes with a warning" {
   expect outcome.exit_code == 0 and outcome.stderr == boom_and_crash_line("AOB and NOB")
 }
 
-test "so does their summary, even of a short run at a fine accuracy" {
+test "a sensitive plan's summary has the warning, even for a short run at a fine accuracy" {
   plan = plan_with(boom_and_crash + ["duration = 35d", "accuracy = 1e-9"])
   expected = """
     highest ammonia: 4.00 mg N/L
@@ -952,7 +952,7 @@ test "a level that starts on a limit isn't above it" {
   expect_output(plan, "--summary", expected)
 }
 
-// And 1 - 0.8 is a little less.
+// In floats, 1 - 0.8 is a little less than 0.2.
 test "a level that's diluted to a limit isn't below it, and needs no dose" {
   plan = plan_with([
     "duration = 1d",
@@ -1063,7 +1063,7 @@ test "the verdict and the totals round halfway up" {
   expect_output(plan, "--summary", expected)
 }
 
-test "so do the highest levels, but a number that's 1e-8 short of halfway goes down" {
+test "the highest levels round halfway up, but a number that's 1e-8 short of it goes down" {
   plan = plan_with([
     "duration = 1d",
     "start.ammonia = 1",
@@ -1085,7 +1085,7 @@ test "so do the highest levels, but a number that's 1e-8 short of halfway goes d
 }
 
 // They come to 23435.675 mg. Added one by one in floats, they fall 4e-9 short of that.
-test "a year of hourly feedings rounds halfway up too" {
+test "the total of a year of hourly feedings rounds halfway up" {
   plan = plan_with(["duration = 1y", "feed 2.675 at 0d every 1h"])
   expect run_plan(plan, "--summary").stdout.lines()[3] == "feedings: 8761, 23435.68 mg N in all"
 }

@@ -1,6 +1,6 @@
 import ./samples { AnyTank, Exponent, amounts, half_cycled, ordinary, power }
 
-test "a stage satisfies its linear system" {
+test "a Patankar stage satisfies its linear system" {
   start = half_cycled
   flows = ordinary.flows(start)
   days = 30.0
@@ -21,7 +21,7 @@ test "a stage satisfies its linear system" {
   expect end.nob.is_near(start.nob + nob_growth - nob_decay, 1e-11)
 }
 
-test "a step of any length keeps all the nitrogen" (tank: AnyTank, days: Exponent) {
+test "a Patankar step of any length keeps all the nitrogen" (tank: AnyTank, days: Exponent) {
   start = tank.pools()
   taken = step(tank.kinetics(), start, power(days)) else panic("the numbers fit in a float")
   for end in [taken.third_order, taken.second_order] {
@@ -40,10 +40,12 @@ fn ammonia_after_a_day(steps: Int) -> F64 {
   pools.ammonia
 }
 
-test "halving the step divides the error by eight" {
+test "halving a Patankar step divides the error by eight" {
   exact = ammonia_after_a_day(4096)
   ratio = (ammonia_after_a_day(64) - exact) / (ammonia_after_a_day(128) - exact)
   expect ratio.is_near(8.0, 0.5)
 }
 
-test "a step that overflows is refused" { expect step(ordinary, half_cycled, 1e308) is none }
+test "a Patankar step that overflows is refused" {
+  expect step(ordinary, half_cycled, 1e308) is none
+}

@@ -23,7 +23,7 @@ fn search(kinetics: Kinetics, start: Pools, days: F64) -> Search {
 
 // There's so little food that it's eaten in proportion, and the bacteria hardly grow. Ammonia then
 // falls as e^(-2 r t), and nitrite follows e^(-r t) - e^(-2 r t), whose top is a quarter.
-test "a spike is found however briefly it lasts" {
+test "a spike of nitrite is found however briefly it lasts" {
   rate = each(1.0, 1e3, 1e6, 1e9, 1e12, 1e15, 1e30)
   eater = Population { max_growth: rate, half_saturation: 1e6, yield: 1e-6 }
   kinetics = Kinetics { volume: 1.0, aob: eater, nob: eater }
@@ -37,7 +37,7 @@ test "a spike is found however briefly it lasts" {
 
 // NOB that can't grow die as e^(-t), and the ammonia that they release is eaten at the rate 2. So
 // it follows the same curve as above.
-test "so is a peak of ammonia" {
+test "a peak of ammonia is found inside one long step" {
   aob = Population { max_growth: 1.0, half_saturation: 1e6, yield: 1e-6 }
   nob = Population { max_growth: 0.0, half_saturation: 1.0, yield: 0.5, decay: 1.0 }
   start = Pools { ammonia: 0.0, nitrite: 0.0, nitrate: 0.0, aob: 2.0, nob: 4.0 }
@@ -49,7 +49,7 @@ test "so is a peak of ammonia" {
   expect found.highest.ammonia.is_near(1.0, 1e-4)
 }
 
-test "the search ends for any tank, and finds no more nitrogen than there is" (drawn: AnyTank) {
+test "any tank's search for peaks ends, and finds no more nitrogen than it has" (drawn: AnyTank) {
   found = search(drawn.kinetics(), drawn.pools(), 30.0)
   most = drawn.pools().total() / drawn.kinetics().volume * (1.0 + 1e-9)
   for form in Form.all {
@@ -57,7 +57,7 @@ test "the search ends for any tank, and finds no more nitrogen than there is" (d
   }
 }
 
-test "it gives up on rates that overflow" {
+test "the search for peaks gives up on rates that overflow" {
   aob = Population { ..ordinary.aob, max_growth: 1e308 }
   var found = Peaks(100.0, half_cycled)
   step = Progress { pools: half_cycled, days: 1.0 }

@@ -21,7 +21,7 @@ const full_plan = plan_with([
   "remove 7.5 at 2h",
 ])
 
-test "reads every setting, and each form of entry" {
+test "every setting and each form of entry is read into the plan" {
   expect parse(full_plan) == Plan {
     kinetics: ordinary,
     start_water: Water { ammonia: 1.0, nitrite: 2.0, nitrate: 3.0 },
@@ -49,14 +49,14 @@ test "reads every setting, and each form of entry" {
   }
 }
 
-test "what's left out is zero, apart from the accuracy" {
+test "a setting that's left out is zero, apart from the accuracy" {
   plan = parse(least_plan)
   expect plan.start_water == Water {} and plan.fresh_water == Water {}
   expect plan.kinetics.aob.decay == 0.0 and plan.kinetics.nob.decay == 0.0
   expect plan.accuracy == 1e-6
 }
 
-test "reads a file from Windows" {
+test "a plan from Windows is read like any other" {
   expect parse("\u{feff}" + full_plan.replace("\n", "\r\n")) == parse(full_plan)
 }
 

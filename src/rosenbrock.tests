@@ -25,17 +25,17 @@ fn ammonia_after_a_day(steps: Int) -> F64 {
   pools.ammonia
 }
 
-test "halving the step divides the error by eight" {
+test "halving a Rosenbrock step divides the error by eight" {
   exact = ammonia_after_a_day(4096)
   ratio = (ammonia_after_a_day(64) - exact) / (ammonia_after_a_day(128) - exact)
   expect ratio.is_near(8.0, 0.5)
 }
 
-test "a step that overshoots zero is refused, and not clipped" {
+test "a Rosenbrock step that overshoots zero is refused, and not clipped" {
   expect step(ordinary, Pools { ..half_cycled, aob: 50.0 }, 1.0) is none
 }
 
-test "a step in which either food surges is refused" {
+test "a Rosenbrock step in which either food surges is refused" {
   aob = Population { ..ordinary.aob, half_saturation: 1e-9 }
   nob = Population { ..ordinary.nob, half_saturation: 1e-9 }
   (kinetics, start) = each(

@@ -2,7 +2,10 @@ type Hour = Int where 0 <= it <= 12
 type Hours = Int where 1 <= it <= 4
 data AnyEntry { at: Hour, period: Hours?, lasts: Hour? }
 
-test "matches a clock that asks every entry at every hour" (drawn: List<AnyEntry>, end: Hour) {
+test "the schedule matches a clock that asks every entry at every hour" (
+  drawn: List<AnyEntry>,
+  end: Hour,
+) {
   var entries = List<Entry>(), expected = List<Event>()
   for index, entry in drawn {
     entries.push(Entry {

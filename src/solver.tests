@@ -40,7 +40,7 @@ fn plain_solve(start: [F64], days: Int) -> List<F64> {
   mg
 }
 
-test "agrees with a plain explicit method" {
+test "the solver agrees with a plain explicit method" {
   days = each(1, 5, 20)
   expected = plain_solve(amounts(half_cycled), days)
   for i, mg in amounts(solve(ordinary, half_cycled, F64(days), 1e-7).pools) {
@@ -50,7 +50,7 @@ test "agrees with a plain explicit method" {
 
 // Without decay, Monod's equation gives the exact time at which any amount of food is left. A tiny
 // half-saturation makes it stiff, and a tiny seed needs relative accuracy.
-test "agrees with the exact solution for one population" {
+test "the solver agrees with the exact solution for one population" {
   half = each(1e-9, 1.0, 50.0)
   seed = each(1e-30, 1e-6, 1.0)
   rate = each(0.8, 1e6)
@@ -120,7 +120,7 @@ test "any tank keeps its nitrogen, and has nothing negative" (tank: AnyTank) {
   }
 }
 
-test "gives up on rates that overflow" {
+test "the solver gives up on rates that overflow" {
   aob = Population { ..ordinary.aob, max_growth: 1e308 }
   var solver = Solver(Kinetics { ..ordinary, aob }, 1e-6)
   expect solver.advance(half_cycled, 1.0) is none
@@ -139,7 +139,7 @@ fn keeps_pace(kinetics: Kinetics, start: Pools) -> Bool {
   true
 }
 
-test "gives up on a tank that stalls, but not on one that just takes many steps" {
+test "the solver gives up on a tank that stalls, but not on one that just takes many steps" {
   aob = Population { ..ordinary.aob, max_growth: 1e135 }
   expect not keeps_pace(
     Kinetics { ..ordinary, aob },
@@ -165,7 +165,7 @@ test "a stall is ten million steps within one second of the tank's time" {
   expect Solver(ordinary, 1e-6).max_steps_per_second == 10_000_000
 }
 
-test "steps of a given length stall in the same way" {
+test "steps of a given length count toward a stall, even one that's refused" {
   var solver = Solver { kinetics: ordinary, accuracy: 1e-6, max_steps_per_second: 100 }
   expect solver.try_advance(half_cycled, 10.0) is none
   for _ in 0..100 { expect solver.try_advance(half_cycled, 1e-9) is not none }

@@ -24,6 +24,6 @@ test "a tank that reads a level needs no dose to it" (mg: u16) {
   expect pools.needs_dose(max(level + 1e-9, level * (1.0 + 1.01e-12)), 49.0)
 }
 
-test "nor does one whose dose would round to nothing" {
+test "a tank needs no dose that would round to nothing" {
   expect not Pools { ..cycling, ammonia: 0.0 }.needs_dose(1e-200, 1e-200)
 }
