@@ -1,4 +1,5 @@
 import ./samples { AnyTank, Exponent, amounts, half_cycled, ordinary, power }
+import ./steps { gain_from_halving }
 
 test "a Patankar stage satisfies its linear system" {
   start = half_cycled
@@ -30,20 +31,8 @@ test "a Patankar step of any length keeps all the nitrogen" (tank: AnyTank, days
   }
 }
 
-fn ammonia_after_a_day(steps: Int) -> F64 {
-  var pools = half_cycled
-  for _ in 0..steps {
-    taken = step(ordinary, pools, 1.0 / F64(steps)) else panic("the numbers are small")
-    pools = taken.third_order
-  }
-
-  pools.ammonia
-}
-
 test "halving a Patankar step divides the error by eight" {
-  exact = ammonia_after_a_day(4096)
-  ratio = (ammonia_after_a_day(64) - exact) / (ammonia_after_a_day(128) - exact)
-  expect ratio.is_near(8.0, 0.5)
+  expect gain_from_halving(step).is_near(8.0, 0.5)
 }
 
 test "a Patankar step that overflows is refused" {

@@ -1,4 +1,5 @@
 import ./samples { amounts, half_cycled, ordinary }
+import ./steps { gain_from_halving }
 
 fn slopes_at(mg: Vector) -> Vector {
   to_vector(ordinary.flows(to_pools(mg) else panic("they're positive")).net())
@@ -15,20 +16,8 @@ test "the Jacobian matches finite differences" {
   }
 }
 
-fn ammonia_after_a_day(steps: Int) -> F64 {
-  var pools = half_cycled
-  for _ in 0..steps {
-    taken = step(ordinary, pools, 1.0 / F64(steps)) else panic("nothing runs out")
-    pools = taken.third_order
-  }
-
-  pools.ammonia
-}
-
 test "halving a Rosenbrock step divides the error by eight" {
-  exact = ammonia_after_a_day(4096)
-  ratio = (ammonia_after_a_day(64) - exact) / (ammonia_after_a_day(128) - exact)
-  expect ratio.is_near(8.0, 0.5)
+  expect gain_from_halving(step).is_near(8.0, 0.5)
 }
 
 test "a Rosenbrock step that overshoots zero is refused, and not clipped" {
