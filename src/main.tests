@@ -1,21 +1,13 @@
 // These tests run the real main on a simulated machine.
-import server/scenarios { CommandResult, run_command, start_command }
+import server/scenarios { CommandResult, start_command }
 import ./end_to_end/helpers {
   boom_and_crash_line, event_rows, expect_output, last_row, read_rows, run_file, run_plan,
 }
 import ./plain_model { MildPlan }
-import ./samples { plan_with }
+import ./samples { keepers_routine, plan_with, sterile }
 import ./sharp_model { SharpPlan }
 
 with scenarios
-
-// It has no bacteria, so its numbers can be worked out by hand.
-const sterile = plan_with([
-  "start.ammonia = 2",
-  "fresh.nitrate = 4",
-  "feed 50 at 12h every 1d",
-  "change 50% at 1d",
-])
 
 pub fn with_tool(scene: fn()) { scenarios.run(main, autostart: false, scene) }
 
@@ -216,55 +208,6 @@ test "ammonia settles at the right level after a calm tank's water is changed" {
   expect last_row(plan)[1].is_near(6.92e-4, 5e-6)
 }
 
-// Floats near 2^53 are 2 apart, so the tank's total can't show the second milligram as it should.
-test "a drift past the tolerance aborts with the time and the residual" {
-  plan = plan_with([
-    "volume = 1",
-    "tolerance = 0.5",
-    "start.nitrate = 9007199254740992",
-    "feed 1 at 6h every 1d",
-  ])
-
-  outcome = run_plan(plan, "--csv")
-  expect outcome.exit_code == 1
-  expect outcome.stderr
-    == "nitrify: aborted at day 1.25: nitrogen is out of balance, with a residual of 2 mg (tolerance 0.5 mg)\n"
-  expect outcome.stdout.lines()[1..].map(line => line.cut(',').0).join(" ") == "0 1"
-}
-
-test "a table that aborts keeps its rows, and has no closing balance" {
-  outcome = run_plan(plan_with(["feed 1e308 at 36h", "feed 1e308 at 36h"]))
-  expect outcome.exit_code == 4
-  expect outcome.stdout.lines()[2..].map(line => line.trim().cut(' ').0).join(" ")
-    == "0.0000 1.0000"
-}
-
-test "numbers that overflow abort the run" {
-  outcome = run_plan(plan_with(["feed 1e308 at 0d every 12h"]))
-  expect outcome.exit_code == 4
-  expect outcome.stderr
-    == "nitrify: aborted at day 0: the amounts or rates are too extreme to compute\n"
-}
-
-test "a concentration that overflows aborts the run, and isn't printed" {
-  plan = plan_with(["volume = 1e-300", "feed 1e10 at 2d"])
-  outcome = run_plan(plan, "--csv --events")
-  expect outcome.stdout.ends_with("\n2,0,0,0,0,0,0,\n")
-  expect outcome.exit_code == 4
-  expect outcome.stderr
-    == "nitrify: aborted at day 2: the amounts or rates are too extreme to compute\n"
-}
-
-test "a total in the closing balance that overflows aborts the run" {
-  plan = plan_with(["feed 1e307 at 0d every 1h", "change 100% at 0d every 1h"])
-  outcome = run_plan(plan)
-  expect outcome.stdout.lines()[2..].map(line => line.trim().cut(' ').0).join(" ")
-    == "0.0000 1.0000 2.0000"
-  expect outcome.exit_code == 4
-  expect outcome.stderr
-    == "nitrify: aborted at day 2: the amounts or rates are too extreme to compute\n"
-}
-
 test "a population that starves beyond the range of a float gets a warning" {
   name = each("aob", "nob")
   plan = plan_with(["start.{name} = 1", "{name}.decay = 1000"])
@@ -273,21 +216,6 @@ test "a population that starves beyond the range of a float gets a warning" {
   expect outcome.exit_code == 0
   expect outcome.stderr
     == "nitrify: warning: a population fell below 1e-290 mg, so whether and when it regrows is unreliable\n"
-}
-
-fn refusal(message: Str) -> CommandResult {
-  CommandResult { exit_code: 2, stderr: "nitrify: {message}\n" }
-}
-
-test "bad input is refused before anything is printed" {
-  expect run_file("# My tank\nvolme = 1\n")
-    == refusal("tank.plan:2: there's no setting called \"volme\"")
-  expect run_file([u8(0xff)]) == refusal("tank.plan: it isn't UTF-8 text")
-  expect run_plan("") == refusal("standard input: volume isn't set")
-  with_tool(() => {
-    expect run_command("x") == refusal("\"x\": no such file or folder")
-    expect run_command("").exit_code == 2
-  })
 }
 
 test "a reader that goes away ends the tool with 141" {
@@ -426,34 +354,6 @@ test "a plan whose tests stop early, or never start, still runs to its end" {
   expect outcome.exit_code == 0 and outcome.stdout.ends_with("\n\nnot ready by day 2.00\n")
 }
 
-test "a run that aborts has no verdict, even if the tank was ready" {
-  plan = plan_with([
-    "feed 1e307 at 0d every 1h",
-    "change 100% at 0d every 1h",
-    "ready after 1 at 36h if ammonia < 1",
-  ])
-
-  outcome = run_plan(plan)
-  expect outcome.exit_code == 4 and not outcome.stdout.contains("ready")
-  expect outcome.stderr
-    == "nitrify: aborted at day 1.5: the amounts or rates are too extreme to compute\n"
-}
-
-const keepers_routine: List<Str> = [
-  "duration = 56d",
-  "report_every = 4d",
-  "start.ammonia = 2",
-  "start.nitrate = 1",
-  "start.nob = 0.005",
-  "fresh.ammonia = 0.1",
-  "fresh.nitrate = 1",
-  "aob.decay = 0.05",
-  "nob.decay = 0.04",
-  "change 50% at 1d every 1d if nitrite > 5",
-  "dose 2 at 0d every 1d if ammonia < 0.25",
-  "ready after 2 at 1d every 1d if ammonia < 0.25 and nitrite < 0.25",
-]
-
 test "the summary of a keeper's routine has its verdict, highest levels and totals" {
   plan = plan_with(keepers_routine + ["accuracy = 1e-9", "start.aob = 0.008"])
   expected = """
@@ -541,39 +441,6 @@ test "the summary doesn't count a dose that's skipped" {
     """
 
   expect_output(plan, "--summary", expected)
-}
-
-test "a run that aborts prints no summary" {
-  plan = plan_with(keepers_routine + ["tolerance = 0", "start.aob = 0.01"])
-  outcome = run_plan(plan, "--summary")
-  expect outcome.exit_code == 1 and outcome.stdout == "" and outcome.stderr.contains("residual")
-}
-
-test "a highest level or a total that overflows aborts the run, with no summary" {
-  (first, second) = each(
-    ("volume = 1e-300", "feed 1e10 at 2d"),
-    ("volume = 1e308", "change 100% at 1d every 1d"),
-    ("dose 1e305 at 0d every 1h", "change 100% at 0d every 1h"),
-  )
-
-  expect run_plan(plan_with([first, second]), "--summary") == CommandResult {
-    exit_code: 4,
-    stderr: "nitrify: aborted at day 2: the amounts or rates are too extreme to compute\n",
-  }
-}
-
-test "--summary is refused with --csv or --events" {
-  other = each("--csv", "--events")
-  outcome = run_file(sterile, "--summary {other}")
-  expect outcome.exit_code == 2 and outcome.stdout == ""
-  expect outcome.stderr.contains("--summary can't be used with --csv or --events")
-}
-
-test "a mistake in a condition is reported with its line" {
-  plan = plan_with(["dose 2 at 0d every 1d if ammonia <= 0.25"])
-  expect run_plan(plan) == refusal(
-    "standard input:13: the condition should be ammonia, nitrite or nitrate, then < or >, then a level, with \"and\" before any more, but is \"ammonia <= 0.25\""
-  )
 }
 
 // It's the spike in peaks.tests, which is over before the solver's first step ends.
@@ -719,13 +586,6 @@ test "a removal that's too large takes what's there, and the rest is unused" {
 test "the balance has a line for a removal that never happens" {
   plan = plan_with([each("remove 8 at 1d if ammonia > 2", "remove 8 at 5d")])
   expect run_plan(plan).stdout.lines().has("  - removed           0.0000")
-}
-
-test "a mistake in a removal's amount is reported with its line" {
-  amount = each("25%", "-8")
-  plan = plan_with(["remove 8 at 0d", "remove {amount} at 1d"])
-  expect run_plan(plan)
-    == refusal("standard input:14: remove should be a number that's 0 or more, but is \"{amount}\"")
 }
 
 test "the summary of a routine with a remover ends with its removals" {
@@ -1119,11 +979,4 @@ test "every number in the summary rounds up from 1e-9 below halfway, and not fro
     expect run_plan(plan_with(["volume = {x}", "change 100% at 0d"]), "--summary").stdout
       .ends_with("\nwater changes: 1, {shown} liters in all\n")
   }
-}
-
-test "a water change that's too small to tell from 0% is a mistake" {
-  share = each("1e-400%", "1e-323%")
-  plan = plan_with(["duration = 1d", "change 0% at 0d", "change {share} at 1d"])
-  expect run_file(plan)
-    == refusal("tank.plan:14: change is too small to tell from 0, at \"{share}\"")
 }

@@ -1,4 +1,4 @@
-// Tanks that several modules' tests share.
+// Tanks and plans that several modules' tests share.
 import ./kinetics { Kinetics, Population }
 import ./tank { Pools }
 
@@ -70,3 +70,26 @@ pub fn plan_with(lines: [Str]) -> Text {
   kept = least_plan.lines().filter(line => not lines.any(new => new.cut('=').0 == line.cut('=').0))
   "{kept.join("\n")}\n{lines.join("\n")}\n"
 }
+
+// It has no bacteria, so its numbers can be worked out by hand.
+pub const sterile = plan_with([
+  "start.ammonia = 2",
+  "fresh.nitrate = 4",
+  "feed 50 at 12h every 1d",
+  "change 50% at 1d",
+])
+
+pub const keepers_routine: List<Str> = [
+  "duration = 56d",
+  "report_every = 4d",
+  "start.ammonia = 2",
+  "start.nitrate = 1",
+  "start.nob = 0.005",
+  "fresh.ammonia = 0.1",
+  "fresh.nitrate = 1",
+  "aob.decay = 0.05",
+  "nob.decay = 0.04",
+  "change 50% at 1d every 1d if nitrite > 5",
+  "dose 2 at 0d every 1d if ammonia < 0.25",
+  "ready after 2 at 1d every 1d if ammonia < 0.25 and nitrite < 0.25",
+]

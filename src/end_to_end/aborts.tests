@@ -1,0 +1,87 @@
+// Runs that stop early, because the balance has drifted or a number has overflowed.
+import server/scenarios { CommandResult }
+import /src/samples { keepers_routine, plan_with }
+import ./helpers { run_plan }
+
+with scenarios
+
+// Floats near 2^53 are 2 apart, so the tank's total can't show the second milligram as it should.
+test "a drift past the tolerance aborts with the time and the residual" {
+  plan = plan_with([
+    "volume = 1",
+    "tolerance = 0.5",
+    "start.nitrate = 9007199254740992",
+    "feed 1 at 6h every 1d",
+  ])
+
+  outcome = run_plan(plan, "--csv")
+  expect outcome.exit_code == 1
+  expect outcome.stderr
+    == "nitrify: aborted at day 1.25: nitrogen is out of balance, with a residual of 2 mg (tolerance 0.5 mg)\n"
+  expect outcome.stdout.lines()[1..].map(line => line.cut(',').0).join(" ") == "0 1"
+}
+
+test "numbers that overflow abort the run" {
+  outcome = run_plan(plan_with(["feed 1e308 at 0d every 12h"]))
+  expect outcome.exit_code == 4
+  expect outcome.stderr
+    == "nitrify: aborted at day 0: the amounts or rates are too extreme to compute\n"
+}
+
+test "a concentration that overflows aborts the run, and isn't printed" {
+  plan = plan_with(["volume = 1e-300", "feed 1e10 at 2d"])
+  outcome = run_plan(plan, "--csv --events")
+  expect outcome.stdout.ends_with("\n2,0,0,0,0,0,0,\n")
+  expect outcome.exit_code == 4
+  expect outcome.stderr
+    == "nitrify: aborted at day 2: the amounts or rates are too extreme to compute\n"
+}
+
+test "a total in the closing balance that overflows aborts the run" {
+  plan = plan_with(["feed 1e307 at 0d every 1h", "change 100% at 0d every 1h"])
+  outcome = run_plan(plan)
+  expect outcome.stdout.lines()[2..].map(line => line.trim().cut(' ').0).join(" ")
+    == "0.0000 1.0000 2.0000"
+  expect outcome.exit_code == 4
+  expect outcome.stderr
+    == "nitrify: aborted at day 2: the amounts or rates are too extreme to compute\n"
+}
+
+test "a highest level or a total that overflows aborts the run, with no summary" {
+  (first, second) = each(
+    ("volume = 1e-300", "feed 1e10 at 2d"),
+    ("volume = 1e308", "change 100% at 1d every 1d"),
+    ("dose 1e305 at 0d every 1h", "change 100% at 0d every 1h"),
+  )
+
+  expect run_plan(plan_with([first, second]), "--summary") == CommandResult {
+    exit_code: 4,
+    stderr: "nitrify: aborted at day 2: the amounts or rates are too extreme to compute\n",
+  }
+}
+
+test "a table that aborts keeps its rows, and has no closing balance" {
+  outcome = run_plan(plan_with(["feed 1e308 at 36h", "feed 1e308 at 36h"]))
+  expect outcome.exit_code == 4
+  expect outcome.stdout.lines()[2..].map(line => line.trim().cut(' ').0).join(" ")
+    == "0.0000 1.0000"
+}
+
+test "a run that aborts has no verdict, even if the tank was ready" {
+  plan = plan_with([
+    "feed 1e307 at 0d every 1h",
+    "change 100% at 0d every 1h",
+    "ready after 1 at 36h if ammonia < 1",
+  ])
+
+  outcome = run_plan(plan)
+  expect outcome.exit_code == 4 and not outcome.stdout.contains("ready")
+  expect outcome.stderr
+    == "nitrify: aborted at day 1.5: the amounts or rates are too extreme to compute\n"
+}
+
+test "a run that aborts prints no summary" {
+  plan = plan_with(keepers_routine + ["tolerance = 0", "start.aob = 0.01"])
+  outcome = run_plan(plan, "--summary")
+  expect outcome.exit_code == 1 and outcome.stdout == "" and outcome.stderr.contains("residual")
+}
