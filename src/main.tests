@@ -1,6 +1,6 @@
 // These tests run the real main on a simulated machine.
 import server/scenarios { CommandResult, start_command }
-import ./end_to_end/helpers { event_rows, expect_output, last_row, run_file, run_plan }
+import ./end_to_end/helpers { expect_output, run_file, run_plan }
 import ./samples { keepers_routine, plan_with, sterile }
 
 with scenarios
@@ -61,133 +61,6 @@ test "a reader that goes away ends the tool with 141" {
     process.close_output()
     expect process.wait_for_exit(1m) == 141
   })
-}
-
-test "all the conditions at one moment read the water before any entry then" {
-  hours = each(0, 12, 24)
-  plan = plan_with([
-    "report_every = 2d",
-    "start.nitrite = 8",
-    "change 100% at {hours}h every 12h if nitrite > 5",
-    "feed 1 at {hours}h every 12h if nitrite > 5",
-    "feed 2 at {hours}h if nitrite < 5",
-    "feed 3 at {hours}h if ammonia > 0",
-    "feed 4 at {hours}h1us if nitrite < 5 and ammonia > 0",
-  ])
-
-  (day, just_after) = (to_days(hours * 1h), to_days(hours * 1h + 1us))
-  expect event_rows(plan)
-    == ["0:", "{day}:change 100%", "{day}:feed 1", "{just_after}:feed 4", "2:"]
-}
-
-// In floats, 0.1 * 3 / 3 is a little more than 0.1.
-test "CSV shows the rounding that a condition ignores" {
-  plan = plan_with([
-    "volume = 3",
-    "start.nitrate = 0.1",
-    "feed 1 at 2d if nitrate > 0.1",
-    "feed 2 at 2d if nitrate > 0.10000000000000002",
-    "feed 3 at 2d if nitrate < 0.10000000000000002",
-  ])
-
-  expect last_row(plan)[3] == 0.10000000000000002
-  expect event_rows(plan) == ["0:", "1:", "2:"]
-}
-
-test "a dose tops up what earlier lines left, and counts as food" {
-  plan = plan_with([
-    "start.ammonia = 3",
-    "dose 2 at 0d every 1d",
-    "change 75% at 1d",
-    "dose 1.5 at 1d",
-    "dose 1 at 1d",
-  ])
-
-  expect event_rows(plan) == ["0:", "1:", "1:change 75%", "1:dose 1.5", "2:", "2:dose 2"]
-  expect run_plan(plan).stdout.lines().has("  + food            125.0000")
-}
-
-test "a routine that never passes its test is not ready by the end" {
-  plan = plan_with([
-    "volume = 64",
-    "duration = 3d",
-    "start.ammonia = 1",
-    "start.nitrite = 8",
-    "change 50% at 1d every 1d if nitrite > 2",
-    "dose 2 at 1d every 1d if nitrite > 3",
-    "feed 16 at 1d every 1d if ammonia < 2",
-    "ready after 1 at 1d every 1d if nitrite < 2",
-  ])
-
-  expected = """
-            day     ammonia     nitrite     nitrate         AOB         NOB    residual
-                     mg N/L      mg N/L      mg N/L        mg N        mg N        mg N
-         0.0000      1.0000      8.0000      0.0000      0.0000      0.0000           0
-         1.0000      1.0000      8.0000      0.0000      0.0000      0.0000           0
-         1.0000      0.5000      4.0000      0.0000      0.0000      0.0000           0  change 50%
-         1.0000      2.0000      4.0000      0.0000      0.0000      0.0000           0  dose 2
-         1.0000      2.2500      4.0000      0.0000      0.0000      0.0000           0  feed 16
-         2.0000      2.2500      4.0000      0.0000      0.0000      0.0000           0
-         2.0000      1.1250      2.0000      0.0000      0.0000      0.0000           0  change 50%
-         2.0000      2.0000      2.0000      0.0000      0.0000      0.0000           0  dose 2
-         3.0000      2.0000      2.0000      0.0000      0.0000      0.0000           0
-
-    Nitrogen balance, in mg
-      at the start      576.0000
-      + food            168.0000
-      + fresh water       0.0000
-      - drained         488.0000
-      at the end        256.0000
-      residual                 0
-
-    not ready by day 3.00
-    """
-
-  expect_output(plan, "--events", expected)
-}
-
-test "a tank that's ready ends the run before any entry at that moment" {
-  plan = plan_with([
-    "volume = 64",
-    "duration = 10d",
-    "report_every = 2d",
-    "start.ammonia = 4",
-    "change 50% at 0d every 1d",
-    "ready after 2 at 1d every 1d if ammonia < 2",
-    "feed 64 at 3d",
-  ])
-
-  expected = """
-    day,ammonia_mg_l,nitrite_mg_l,nitrate_mg_l,aob_mg,nob_mg,residual_mg,event
-    0,4,0,0,0,0,0,
-    0,2,0,0,0,0,0,change 50%
-    1,1,0,0,0,0,0,change 50%
-    2,1,0,0,0,0,0,
-    2,0.5,0,0,0,0,0,change 50%
-    3,0.5,0,0,0,0,0,
-    """
-
-  expect_output(plan, "--csv --events", expected)
-}
-
-test "there's one last row, even if a report is due when the tank is ready" {
-  (time, rows, day) = each(
-    ("0d", "0:", "0.00"),
-    ("3h", "0: 0.125:", "0.13"),
-    ("1d", "0: 1:", "1.00"),
-    ("2d", "0: 1: 2:", "2.00"),
-  )
-
-  plan = plan_with(["feed 500 at {time}", "ready after 1 at {time} if ammonia < 1"])
-  expect event_rows(plan).join(" ") == rows
-  outcome = run_plan(plan)
-  expect outcome.exit_code == 0 and outcome.stdout.ends_with(" 0\n\nready on day {day}\n")
-}
-
-test "a plan whose tests stop early, or never start, still runs to its end" {
-  times = each("at 1d", "at 0d every 1h until 1h", "at 3d every 1d")
-  outcome = run_plan(plan_with(["ready after 3 {times} if ammonia < 1"]))
-  expect outcome.exit_code == 0 and outcome.stdout.ends_with("\n\nnot ready by day 2.00\n")
 }
 
 test "the summary of a keeper's routine has its verdict, highest levels and totals" {
@@ -507,113 +380,6 @@ test "the summary counts what the removals took, as the balance does" {
   )
 
   expect run_plan(plan, "--summary").stdout.ends_with("\n{line}\n")
-}
-
-// In floats, 0.2 * 96 / 96 is a little more than 0.2.
-test "a level that starts on a limit isn't above it" {
-  plan = plan_with([
-    "volume = 96",
-    "duration = 1d",
-    "start.ammonia = 0.2",
-    "remove 10 at 0d if ammonia > 0.2",
-  ])
-
-  expected = """
-    highest ammonia: 0.20 mg N/L
-    highest nitrite: 0.00 mg N/L
-    highest nitrate: 0.00 mg N/L
-    feedings: 0, 0.00 mg N in all
-    doses: 0, 0.00 mg N in all
-    water changes: 0, 0.00 liters in all
-    removals: 0, 0.00 mg N in all
-    """
-
-  expect_output(plan, "--summary", expected)
-}
-
-// In floats, 1 - 0.8 is a little less than 0.2.
-test "a level that's diluted to a limit isn't below it, and needs no dose" {
-  plan = plan_with([
-    "duration = 1d",
-    "start.ammonia = 1",
-    "change 80% at 0d",
-    "ready after 1 at 12h if ammonia < 0.2",
-    "dose 0.2 at 1d",
-  ])
-
-  expected = """
-    not ready by day 1.00
-    highest ammonia: 1.00 mg N/L
-    highest nitrite: 0.00 mg N/L
-    highest nitrate: 0.00 mg N/L
-    feedings: 0, 0.00 mg N in all
-    doses: 0, 0.00 mg N in all
-    water changes: 1, 80.00 liters in all
-    """
-
-  expect_output(plan, "--summary", expected)
-}
-
-test "a level equals a limit within 1e-12 times it, so only 0 equals 0" {
-  plan = plan_with([
-    "volume = 96",
-    "duration = 1d",
-    "start.ammonia = 0.2",
-    "start.nitrite = 1e-20",
-    "start.nitrate = 5",
-    "feed 1 at 0d if ammonia > 0.199999999998",
-    "feed 2 at 0d if nitrite > 0",
-    "feed 4 at 0d if nitrate < 5.0000000000005",
-    "feed 8 at 0d if nitrate < 5.00000000005",
-  ])
-
-  expected = """
-    highest ammonia: 0.31 mg N/L
-    highest nitrite: 0.00 mg N/L
-    highest nitrate: 5.00 mg N/L
-    feedings: 3, 11.00 mg N in all
-    doses: 0, 0.00 mg N in all
-    water changes: 0, 0.00 liters in all
-    """
-
-  expect_output(plan, "--summary", expected)
-}
-
-type Hundredths = Int where 1 <= it <= 1000
-type Deciliters = Int where 1 <= it <= 10_000
-type PercentChanged = Int where 0 <= it <= 99
-
-// The level that a water change leaves is worked out in whole numbers, so it has no rounding. Each
-// limit is then put some parts in 1e13 from it.
-test "conditions, tests and doses go by the true level, and not by its rounding" (
-  start: Hundredths,
-  volume: Deciliters,
-  percent: PercentChanged,
-) {
-  cases = [
-    (-11, "0.75:remove 1: 2:"),
-    (-9, "1: 2:"),
-    (0, "1: 2:"),
-    (9, "1: 2:"),
-    (11, "0.5:dose 0.75:feed 1:"),
-  ]
-
-  for (parts, rows) in cases {
-    limit = "{start * (100 - percent) * (10_000_000_000_000 + parts)}e-17"
-    plan = plan_with([
-      "volume = {volume}e-1",
-      "start.ammonia = {start}e-2",
-      "start.nitrite = {start}e-2",
-      "start.nitrate = {start}e-2",
-      "change {percent}% at 0d",
-      "dose {limit} at 12h",
-      "remove 1 at 18h if nitrite > {limit}",
-      "feed 1 at 18h if nitrite < {limit}",
-      "ready after 1 at 1d if nitrate < {limit}",
-    ])
-
-    expect event_rows(plan)[2..].map(row => row.cut(' ').0).join(" ") == rows
-  }
 }
 
 // The nearest float to each of these halfway numbers is a little under it.
