@@ -5,6 +5,14 @@ import ./helpers { run_plan }
 
 with scenarios
 
+fn too_extreme_line(day: Str) -> Text {
+  "nitrify: aborted at day {day}: the amounts or rates are too extreme to compute\n"
+}
+
+fn days_in_table(output: Str) -> Text {
+  output.lines()[2..].map(line => line.trim().cut(' ').0).join(" ")
+}
+
 // Floats near 2^53 are 2 apart, so the tank's total can't show the second milligram as it should.
 test "a drift past the tolerance aborts with the time and the residual" {
   plan = plan_with([
@@ -24,8 +32,7 @@ test "a drift past the tolerance aborts with the time and the residual" {
 test "numbers that overflow abort the run" {
   outcome = run_plan(plan_with(["feed 1e308 at 0d every 12h"]))
   expect outcome.exit_code == 4
-  expect outcome.stderr
-    == "nitrify: aborted at day 0: the amounts or rates are too extreme to compute\n"
+  expect outcome.stderr == too_extreme_line(day: "0")
 }
 
 test "a concentration that overflows aborts the run, and isn't printed" {
@@ -33,18 +40,15 @@ test "a concentration that overflows aborts the run, and isn't printed" {
   outcome = run_plan(plan, "--csv --events")
   expect outcome.stdout.ends_with("\n2,0,0,0,0,0,0,\n")
   expect outcome.exit_code == 4
-  expect outcome.stderr
-    == "nitrify: aborted at day 2: the amounts or rates are too extreme to compute\n"
+  expect outcome.stderr == too_extreme_line(day: "2")
 }
 
 test "a total in the closing balance that overflows aborts the run" {
   plan = plan_with(["feed 1e307 at 0d every 1h", "change 100% at 0d every 1h"])
   outcome = run_plan(plan)
-  expect outcome.stdout.lines()[2..].map(line => line.trim().cut(' ').0).join(" ")
-    == "0.0000 1.0000 2.0000"
+  expect days_in_table(outcome.stdout) == "0.0000 1.0000 2.0000"
   expect outcome.exit_code == 4
-  expect outcome.stderr
-    == "nitrify: aborted at day 2: the amounts or rates are too extreme to compute\n"
+  expect outcome.stderr == too_extreme_line(day: "2")
 }
 
 test "a highest level or a total that overflows aborts the run, with no summary" {
@@ -54,17 +58,14 @@ test "a highest level or a total that overflows aborts the run, with no summary"
     ("dose 1e305 at 0d every 1h", "change 100% at 0d every 1h"),
   )
 
-  expect run_plan(plan_with([first, second]), "--summary") == CommandResult {
-    exit_code: 4,
-    stderr: "nitrify: aborted at day 2: the amounts or rates are too extreme to compute\n",
-  }
+  expect run_plan(plan_with([first, second]), "--summary")
+    == CommandResult { exit_code: 4, stderr: too_extreme_line(day: "2") }
 }
 
 test "a table that aborts keeps its rows, and has no closing balance" {
   outcome = run_plan(plan_with(["feed 1e308 at 36h", "feed 1e308 at 36h"]))
   expect outcome.exit_code == 4
-  expect outcome.stdout.lines()[2..].map(line => line.trim().cut(' ').0).join(" ")
-    == "0.0000 1.0000"
+  expect days_in_table(outcome.stdout) == "0.0000 1.0000"
 }
 
 test "a run that aborts has no verdict, even if the tank was ready" {
@@ -76,8 +77,7 @@ test "a run that aborts has no verdict, even if the tank was ready" {
 
   outcome = run_plan(plan)
   expect outcome.exit_code == 4 and not outcome.stdout.contains("ready")
-  expect outcome.stderr
-    == "nitrify: aborted at day 1.5: the amounts or rates are too extreme to compute\n"
+  expect outcome.stderr == too_extreme_line(day: "1.5")
 }
 
 test "a run that aborts prints no summary" {
