@@ -50,6 +50,38 @@ test "an event at the very end has a row in the table, and counts in the balance
   expect lines.has("  + food             50.0000")
 }
 
+test "a plan from Windows that ends between two reports has a last row, and its whole balance" {
+  plan = plan_with([
+    "volume = 64",
+    "duration = 60h",
+    "start.ammonia = 2",
+    "fresh.ammonia = 1",
+    "fresh.nitrite = 0.5",
+    "fresh.nitrate = 4",
+    "change 25% at 1d  # tap water",
+    "feed 8 at 60h",
+    "feed 100 at 3d",
+  ])
+  expected = """
+            day     ammonia     nitrite     nitrate         AOB         NOB    residual
+                     mg N/L      mg N/L      mg N/L        mg N        mg N        mg N
+         0.0000      2.0000      0.0000      0.0000      0.0000      0.0000           0
+         1.0000      2.0000      0.0000      0.0000      0.0000      0.0000           0
+         2.0000      1.7500      0.1250      1.0000      0.0000      0.0000           0
+         2.5000      1.7500      0.1250      1.0000      0.0000      0.0000           0
+
+    Nitrogen balance, in mg
+      at the start      128.0000
+      + food              8.0000
+      + fresh water      88.0000
+      - drained          32.0000
+      at the end        192.0000
+      residual                 0
+    """
+
+  expect_output("# my tank\n{plan}".replace("\n", "\r\n"), "", expected)
+}
+
 test "a trace is kept and printed, and not flushed to zero" {
   plan = plan_with(["volume = 1", "start.nitrite = 1e-200", "feed 1e-300 at 1d"])
   expect run_plan(plan, "--csv").stdout.ends_with("\n2,1e-300,1e-200,0,0,0,0,\n")

@@ -1,7 +1,7 @@
 // Runs that stop early, because the balance has drifted or a number has overflowed.
 import server/scenarios { CommandResult }
 import /src/samples { keepers_routine, plan_with }
-import ./helpers { run_plan }
+import ./helpers { run_file, run_plan }
 
 with scenarios
 
@@ -27,6 +27,25 @@ test "a drift past the tolerance aborts with the time and the residual" {
   expect outcome.stderr
     == "nitrify: aborted at day 1.25: nitrogen is out of balance, with a residual of 2 mg (tolerance 0.5 mg)\n"
   expect outcome.stdout.lines()[1..].map(line => line.cut(',').0).join(" ") == "0 1"
+}
+
+test "CSV that aborts for the balance keeps its rows" {
+  plan = plan_with([
+    "volume = 1",
+    "duration = 3d",
+    "tolerance = 1",
+    "start.nitrate = 9007199254740992",
+    "feed 1 at 12h every 1d",
+  ])
+  expected = """
+    day,ammonia_mg_l,nitrite_mg_l,nitrate_mg_l,aob_mg,nob_mg,residual_mg,event
+    0,0,0,9007199254740992,0,0,0,
+    1,1,0,9007199254740992,0,0,0,
+    """
+
+  outcome = run_file(plan, "--csv")
+  expect outcome.exit_code == 1 and outcome.stdout == "{expected}\n"
+  expect outcome.stderr.starts_with("nitrify: aborted at day 1.5: nitrogen is out of balance")
 }
 
 test "numbers that overflow abort the run" {
@@ -66,6 +85,18 @@ test "a table that aborts keeps its rows, and has no closing balance" {
   outcome = run_plan(plan_with(["feed 1e308 at 36h", "feed 1e308 at 36h"]))
   expect outcome.exit_code == 4
   expect days_in_table(outcome.stdout) == "0.0000 1.0000"
+}
+
+test "CSV that aborts for an overflow keeps its rows" {
+  plan = plan_with(["volume = 64", "feed 1e308 at 36h", "feed 1e308 at 36h"])
+  expected = """
+    day,ammonia_mg_l,nitrite_mg_l,nitrate_mg_l,aob_mg,nob_mg,residual_mg,event
+    0,0,0,0,0,0,0,
+    1,0,0,0,0,0,0,
+    """
+
+  expect run_file(plan, "--csv")
+    == CommandResult { exit_code: 4, stdout: "{expected}\n", stderr: too_extreme_line(day: "1.5") }
 }
 
 test "a run that aborts has no verdict, even if the tank was ready" {

@@ -58,6 +58,26 @@ test "the total of a year of hourly feedings rounds halfway up" {
   expect run_plan(plan, "--summary").stdout.lines()[3] == "feedings: 8761, 23435.68 mg N in all"
 }
 
+test "a year of hourly feedings and removals rounds both totals halfway up" {
+  plan = plan_with([
+    "volume = 64",
+    "duration = 1y",
+    "feed 2.675 at 0d every 1h",
+    "remove 1.005 at 0d every 1h",
+  ])
+  expected = """
+    highest ammonia: 228.62 mg N/L
+    highest nitrite: 0.00 mg N/L
+    highest nitrate: 0.00 mg N/L
+    feedings: 8761, 23435.68 mg N in all
+    doses: 0, 0.00 mg N in all
+    water changes: 0, 0.00 liters in all
+    removals: 8761, 8804.81 mg N in all
+    """
+
+  expect_output(plan, "--summary", expected)
+}
+
 type UpToAThousand = Int where 0 <= it <= 100_000  // in hundredths
 
 fn in_hundredths(n: Int) -> Text { "{n / 100}.{(n % 100).zero_pad(2)}" }

@@ -28,6 +28,22 @@ test "--summary is refused with --csv or --events" {
   expect outcome.stderr.contains("--summary can't be used with --csv or --events")
 }
 
+test "the first mistake is reported, and not a later one or a missing setting" {
+  plan = plan_with(["accuracy = 0.5", "feed -1 at 1d", "volume = 0"])
+  expect run_file(plan.replace("tolerance = 1e-6\n", ""))
+    == refusal("tank.plan:11: accuracy should be a number from 1e-10 to 0.01, but is \"0.5\"")
+}
+
+test "a second ready line is a mistake, even if it's never due" {
+  plan = plan_with([
+    "volume = 64",
+    "ready after 2 at 1d every 1d if ammonia < 0.25",
+    "feed 8 at 1d",
+    "ready after 1 at 9d if nitrite < 0.25",
+  ])
+  expect run_file(plan, "--summary") == refusal("tank.plan:15: ready was already given on line 13")
+}
+
 test "a mistake in a condition is reported with its line" {
   plan = plan_with(["dose 2 at 0d every 1d if ammonia <= 0.25"])
   expect run_plan(plan) == refusal(

@@ -127,6 +127,37 @@ test "a removal that's too large takes what's there, and the rest is unused" {
   expect run_plan(oversized_removal).stdout.contains("- removed           5.0000")
 }
 
+test "the table labels a removal with its full size, and the balance has what it took" {
+  plan = plan_with([
+    "volume = 64",
+    "start.ammonia = 0.5",
+    "start.nitrite = 1",
+    "remove 48 at 1d every 1d",
+    "feed 16 at 2d",
+  ])
+  expected = """
+            day     ammonia     nitrite     nitrate         AOB         NOB    residual
+                     mg N/L      mg N/L      mg N/L        mg N        mg N        mg N
+         0.0000      0.5000      1.0000      0.0000      0.0000      0.0000           0
+         1.0000      0.5000      1.0000      0.0000      0.0000      0.0000           0
+         1.0000      0.0000      1.0000      0.0000      0.0000      0.0000           0  remove 48
+         2.0000      0.0000      1.0000      0.0000      0.0000      0.0000           0
+         2.0000      0.0000      1.0000      0.0000      0.0000      0.0000           0  remove 48
+         2.0000      0.2500      1.0000      0.0000      0.0000      0.0000           0  feed 16
+
+    Nitrogen balance, in mg
+      at the start       96.0000
+      + food             16.0000
+      + fresh water       0.0000
+      - drained           0.0000
+      - removed          32.0000
+      at the end         80.0000
+      residual                 0
+    """
+
+  expect_output(plan, "--events", expected)
+}
+
 test "the balance has a line for a removal that never happens" {
   plan = plan_with([each("remove 8 at 1d if ammonia > 2", "remove 8 at 5d")])
   expect run_plan(plan).stdout.lines().has("  - removed           0.0000")

@@ -1,10 +1,11 @@
 // The warnings for a lost population and for a sensitive plan.
 import server/scenarios
-import /src/report
 import /src/samples { plan_with }
 import ./helpers { boom_and_crash_line, expect_output, run_plan }
 
 with scenarios
+
+const lost_population_line = "nitrify: warning: a population fell below 1e-290 mg, so whether and when it regrows is unreliable\n"
 
 const boom_and_crash: List<Str> = [
   "report_every = 7d",
@@ -29,8 +30,21 @@ test "a population that starves beyond the range of a float gets a warning" {
   options = each("", "--csv", "--summary")
   outcome = run_plan(plan, options)
   expect outcome.exit_code == 0
-  expect outcome.stderr
-    == "nitrify: warning: a population fell below 1e-290 mg, so whether and when it regrows is unreliable\n"
+  expect outcome.stderr == lost_population_line
+}
+
+test "a run that loses a population still prints its whole summary" {
+  plan = plan_with(["volume = 64", "start.nob = 32", "nob.decay = 1000"])
+  expected = """
+    highest ammonia: 0.50 mg N/L
+    highest nitrite: 0.00 mg N/L
+    highest nitrate: 0.00 mg N/L
+    feedings: 0, 0.00 mg N in all
+    doses: 0, 0.00 mg N in all
+    water changes: 0, 0.00 liters in all
+    """
+
+  expect_output(plan, "--summary", expected, warnings: lost_population_line)
 }
 
 // The ammonia on day 350 is really 4.06 mg/L, but the solver's error can hide all of it.
@@ -117,8 +131,7 @@ test "a decay of just half the growth, or all of it, isn't sensitive" {
 
 test "a sensitive plan that loses a population gets both warnings" {
   plan = plan_with(["start.aob = 1", "aob.decay = 0.5", "start.nob = 1", "nob.decay = 1000"])
-  expect run_plan(plan).stderr
-    == "nitrify: {report.lost_population_warning()}\n{boom_and_crash_line("AOB")}"
+  expect run_plan(plan).stderr == lost_population_line + boom_and_crash_line("AOB")
 }
 
 // The second plan gets through its last day, and then has a total that's too large to print.
