@@ -109,4 +109,15 @@ if [ -w /dev/full ]; then
   "$PROGRAM" sensitive.plan > /dev/full 2> err || code=$?
   [ "$code" = 3 ]
   [ "$(grep -c sensitive err)" = 0 ]
+
+  echo "a lost population gets its warning, even if a short output then turns out to be lost"
+  sed 's/^nob.decay.*/nob.decay = 1000/' sensitive.plan > starved.plan
+  for style in --events --csv --summary; do
+    code=0
+    "$PROGRAM" starved.plan $style > /dev/full 2> err || code=$?
+    [ "$code" = 3 ]
+    [ "$(wc -l < err)" -eq 2 ]
+    head -n 1 err | grep -q '^nitrify: warning: a population fell below'
+    tail -n 1 err | grep -q '^nitrify: the output is incomplete'
+  done
 fi
