@@ -55,54 +55,58 @@ fn read_plan(source: cli.FileOrDash) -> Plan {
 }
 
 // Rows are printed as they're computed, so a run that aborts still shows what led up to it.
-fn print_run(plan: Plan, style: Style, shows_events: Bool) {
-  io.with_stdout(print => {
-    print(report.header(style))
-    end = simulation.run(plan, (event, state) => {
-      if shows_events or event.action is :report {
-        print(report.row(style, plan.kinetics.volume, event, state))
-      }
-    })
-
-    if style is :aligned {
-      print(report.closing_balance(end.state, to_days(end.at), plan.has_removal()))
-      if report.verdict(end) is some(verdict) { print("\n{verdict}") }
+fn run_with_rows(plan: Plan, options: Options, print: fn([u8]) fails io.Error) -> Ending {
+  style: Style = if options.csv { :csv } else { :aligned }
+  print(report.header(style))
+  end = simulation.run(plan, (event, state) => {
+    if options.events or event.action is :report {
+      print(report.row(style, plan.kinetics.volume, event, state))
     }
-
-    print_warnings(end)
   })
+
+  if style is :aligned {
+    print(report.closing_balance(end.state, to_days(end.at), plan.has_removal()))
+    if report.verdict(end) is some(verdict) { print("\n{verdict}") }
+  }
+
+  end
 }
 
-fn print_summary(plan: Plan) {
+fn run_with_summary(plan: Plan, print: fn([u8]) fails io.Error) -> Ending {
   end = simulation.run(plan, (_, _) => {}, finds_peaks: true)
   peaks = end.peaks else panic("they were asked for")
-  io.with_stdout(print => {
-    print(report.summary(end, peaks, plan.has_removal()))
-    print_warnings(end)
-  })
+  print(report.summary(end, peaks, plan.has_removal()))
+  end
 }
 
-fn print_warnings(end: Ending) {
-  if end.has_lost_population {
-    io.print_error("nitrify: {report.lost_population_warning()}")
-  }
+fn warn_of_lost_population() {
+  io.print_error("nitrify: {report.lost_population_warning()}")
 }
 
 fn warn_of_sensitivity(populations: [Text]) {
   io.print_error("nitrify: {report.sensitivity_warning(populations)}")
 }
 
-fn print_output(plan: Plan, options: Options) {
-  if options.summary {
-    print_summary(plan)
-  } else {
-    print_run(plan, if options.csv { :csv } else { :aligned }, options.events)
-  }
+fn run_and_warn(plan: Plan, options: Options) {
+  io.with_stdout(print => {
+    end = if options.summary {
+      run_with_summary(plan, print)
+    } else {
+      run_with_rows(plan, options, print)
+    }
+
+    // The last of the output is still in a buffer, so this warning is given even if that's lost.
+    if end.has_lost_population { warn_of_lost_population() }
+  })
+
+  // This one is only for a run that has finished, which means that all of its output is written.
+  sensitive = plan.sensitive_populations()
+  if not sensitive.is_empty() { warn_of_sensitivity(sensitive) }
 }
 
 fn run(options: Options) {
   plan = read_plan(options.plan)
-  print_output(plan, options) catch e {
+  run_and_warn(plan, options) catch e {
     fail match e {
       Abort(abort) => Failure {
         exit: exit_for(abort),
@@ -114,10 +118,6 @@ fn run(options: Options) {
       }
     }
   }
-
-  // A run hasn't finished until all of its output is written.
-  sensitive = plan.sensitive_populations()
-  if not sensitive.is_empty() { warn_of_sensitivity(sensitive) }
 }
 
 fn exit_for(abort: Abort) -> Exit {
