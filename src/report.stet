@@ -2,6 +2,7 @@
 import printf
 import ./balance { Abort, Audited }
 import ./peaks { Peaks }
+import ./rounding { two_decimals }
 import ./schedule { Action, Event, to_days }
 import ./simulation { Ending }
 import ./solver { trace_mass }
@@ -81,7 +82,7 @@ pub fn summary(end: Ending, peaks: Peaks, shows_removals: Bool) -> Text {
 
   if shows_removals { totals.push(("removals", end.tally.removals, "mg N")) }
   for (label, total, unit) in totals {
-    text += "{label}: {total.count}, {rounded_total(total, day)} {unit} in all\n"
+    text += "{label}: {total.count}, {rounded(total.amount(), day)} {unit} in all\n"
   }
 
   text
@@ -137,25 +138,6 @@ fn rounded(x: F64, day: F64) -> Text {
 
   if not x.is_finite() { fail Abort.out_of_range(day) }
   two_decimals(x)
-}
-
-// Over thousands of entries, a running sum can drift from halfway by more than 1e-9.
-fn rounded_total(total: Total, day: F64) -> Text {
-  exact = total.exact_amount()
-  rounded(if is_halfway(exact) { exact } else { total.amount }, day)
-}
-
-// Halfway is rounded up. `to_fixed` alone would go by the float, and the one for 2.675 is under it.
-fn two_decimals(x: F64) -> Text {
-  (if is_halfway(x) { x + 0.005 } else { x }).to_fixed(2)
-}
-
-// Whether it's within 1e-9 of halfway between two hundredths. This reads its digits from the third
-// decimal on, since arithmetic would blur the ends of that range.
-fn is_halfway(x: F64) -> Bool {
-  digits = x.without_exponent()
-  (_, some(decimals)) = digits.cut('.') else return false
-  x > 0.0 and decimals.slice(2, decimals.size) is some(rest) and "4999999" <= rest <= "5000001"
 }
 
 // CSV has every digit. The table uses an exponent for a trace, which mustn't pass for zero.

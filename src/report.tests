@@ -41,20 +41,6 @@ test "an abort gives the time and the residual" {
     == "aborted at day 3.25: nitrogen is out of balance, with a residual of -0.002 mg (tolerance 0.001 mg)"
 }
 
-test "just 1e-9 from halfway counts as halfway, and numbers of any size keep their digits" {
-  (x, text) = each(
-    (2.674999999, "2.68"),
-    (2.6749999989999, "2.67"),
-    (99.995, "100.00"),
-    (0.0, "0.00"),
-    (5e-324, "0.00"),
-    (1000000000.005, "1000000000.01"),
-    (1e21, "1000000000000000000000.00"),
-  )
-
-  expect two_decimals(x) == text
-}
-
 type Repeats = Int where 1 <= it <= 20_000
 
 // Each feeding is halfway between two hundredths, so the total of an odd number of them is too.
