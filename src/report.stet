@@ -9,7 +9,17 @@ import ./solver { trace_mass }
 import ./tally { Total }
 import ./tank { Form, NonNegative, Positive, is_not_negative }
 
+// How an amount is written.
+type Notation = every_digit | four_decimals | two_decimals
+
 pub type Style = aligned | csv
+
+fn Style.notation(self) -> Notation {
+  match self {
+    :aligned => :four_decimals
+    :csv => :every_digit
+  }
+}
 
 const column_width = 11
 
@@ -25,13 +35,14 @@ pub fn row(style: Style, volume: Positive, event: Event, state: Audited) -> Text
   pools = state.pools
   levels = pools.levels(volume)
   day = to_days(event.at)
+  notation = style.notation()
   cells = [
-    number(style, day),
-    amount(style, levels.ammonia, day),
-    amount(style, levels.nitrite, day),
-    amount(style, levels.nitrate, day),
-    amount(style, pools.aob, day),
-    amount(style, pools.nob, day),
+    number(notation, day),
+    amount(notation, levels.ammonia, day),
+    amount(notation, levels.nitrite, day),
+    amount(notation, levels.nitrate, day),
+    amount(notation, pools.aob, day),
+    amount(notation, pools.nob, day),
     residual(style, state.residual()),
   ]
 
@@ -41,17 +52,17 @@ pub fn row(style: Style, volume: Positive, event: Event, state: Audited) -> Text
 pub fn closing_balance(state: Audited, day: F64, shows_removed: Bool) -> Text {
   ledger = state.ledger
   var rows: List<(Str, Text)> = [
-    ("at the start", amount(:aligned, ledger.started, day)),
-    ("+ food", amount(:aligned, ledger.fed, day)),
-    ("+ fresh water", amount(:aligned, ledger.refilled, day)),
-    ("- drained", amount(:aligned, ledger.drained, day)),
+    ("at the start", amount(:four_decimals, ledger.started, day)),
+    ("+ food", amount(:four_decimals, ledger.fed, day)),
+    ("+ fresh water", amount(:four_decimals, ledger.refilled, day)),
+    ("- drained", amount(:four_decimals, ledger.drained, day)),
   ]
 
   if shows_removed {
-    rows.push(("- removed", amount(:aligned, ledger.removed, day)))
+    rows.push(("- removed", amount(:four_decimals, ledger.removed, day)))
   }
 
-  rows.push(("at the end", amount(:aligned, state.pools.total(), day)))
+  rows.push(("at the end", amount(:four_decimals, state.pools.total(), day)))
   rows.push(("residual", residual(:aligned, state.residual())))
 
   lines = rows.map(((label, mg)) => "  {label.pad_end(14)} {mg.pad_start(column_width)}\n")
@@ -71,7 +82,7 @@ pub fn summary(end: Ending, peaks: Peaks, shows_removals: Bool) -> Text {
   day = to_days(end.at)
   var text = verdict(end) else ""
   for form in Form.all {
-    text += "highest {form.name}: {rounded(peaks.highest.of(form), day)} mg N/L\n"
+    text += "highest {form.name}: {amount(:two_decimals, peaks.highest.of(form), day)} mg N/L\n"
   }
 
   var totals: List<(Str, Total, Str)> = [
@@ -82,7 +93,7 @@ pub fn summary(end: Ending, peaks: Peaks, shows_removals: Bool) -> Text {
 
   if shows_removals { totals.push(("removals", end.tally.removals, "mg N")) }
   for (label, total, unit) in totals {
-    text += "{label}: {total.count}, {rounded(total.amount(), day)} {unit} in all\n"
+    text += "{label}: {total.count}, {amount(:two_decimals, total.amount(), day)} {unit} in all\n"
   }
 
   text
@@ -119,33 +130,27 @@ fn line(style: Style, cells: [Text], note: Str) -> Text {
   if note.is_empty() { "{columns}\n" } else { "{columns}  {note}\n" }
 }
 
-// Every concentration and mass in a row or the balance is printed through this. A concentration or
-// one of the ledger's totals can overflow while the tank still passes its audit.
-fn amount(style: Style, x: F64, day: F64) -> Text {
+// Every amount in a row, the balance or the summary is printed through this. A concentration or a
+// total can overflow while the tank still passes its audit.
+fn amount(notation: Notation, x: F64, day: F64) -> Text {
   proved require is_not_negative(x)
 
   claim succeeds == x.is_finite()
 
   if not x.is_finite() { fail Abort.out_of_range(day) }
-  number(style, x)
+  number(notation, x)
 }
 
-// The same, for an amount in the summary.
-fn rounded(x: F64, day: F64) -> Text {
-  proved require is_not_negative(x)
-
-  claim succeeds == x.is_finite()
-
-  if not x.is_finite() { fail Abort.out_of_range(day) }
-  two_decimals(x)
-}
-
-// CSV has every digit. The table uses an exponent for a trace, which mustn't pass for zero.
-fn number(style: Style, x: F64) -> Text {
+// The table uses an exponent for a trace, which mustn't pass for zero.
+fn number(notation: Notation, x: F64) -> Text {
   proved require x.is_finite()
 
-  if style is :csv { return "{x}" }
-  if x == 0.0 or 0.01 <= x < 1e6 { x.to_fixed(4) } else { printf.format_double(x, 'e', 3) }
+  match notation {
+    :every_digit => "{x}"
+    :four_decimals if x == 0.0 or 0.01 <= x < 1e6 => x.to_fixed(4)
+    :four_decimals => printf.format_double(x, 'e', 3)
+    :two_decimals => two_decimals(x)
+  }
 }
 
 fn residual(style: Style, mg: F64) -> Text {

@@ -24,16 +24,16 @@ test "the closing balance counts the bacteria, and shows the residual" {
 test "CSV has every digit" (bits: u64) {
   for x in [0.1 + 0.2, 5e-324, F64.max_value(), F64.from_bits(bits).abs()] {
     if x.is_finite() {
-      expect number(:csv, x).to_float() == x
+      expect number(:every_digit, x).to_float() == x
       expect residual(:csv, -x).to_float() == -x
     }
   }
 }
 
 test "a trace doesn't print as zero" {
-  expect number(:aligned, 0.0) == "0.0000"
-  expect number(:aligned, 1.25e-7) == "1.250e-07"
-  expect number(:aligned, 2e9) == "2.000e+09"
+  expect number(:four_decimals, 0.0) == "0.0000"
+  expect number(:four_decimals, 1.25e-7) == "1.250e-07"
+  expect number(:four_decimals, 2e9) == "2.000e+09"
 }
 
 test "an abort gives the time and the residual" {
