@@ -1,5 +1,8 @@
 // The nitrogen accounting. A tank's state is only kept in an Audited, which can't be out of
 // balance.
+//
+// Each kind of entry has three methods of one name. The one on Pools moves the tank's nitrogen, the
+// one on Ledger counts what came or went, and the one on Audited calls both and audits the result.
 import ./tank { Fraction, NonNegative, Pools, Positive, Water, has_no_negative, is_not_negative }
 
 // What has entered and left the tank, in milligrams. The solver never writes to it.
@@ -173,11 +176,14 @@ pub fn Audited.after_feeding(self, nitrogen: NonNegative, day: F64) -> Audited {
   // Only rounding can make a feeding abort a run.
   claim if is_aquarium_sized(self) and nitrogen <= 1e6 and has_room_for_rounding(self) { succeeds }
 
-  audit(@pools.after_feeding(nitrogen), @ledger.after_food(nitrogen), @tolerance, day)
+  ledger = @ledger.after_feeding(nitrogen)
+  audit(@pools.after_feeding(nitrogen), ledger, @tolerance, day)
 }
 
-// Brings the ammonia up to `level` mg/L. It's set and not added to, so that rounding can't leave it
-// short, and in need of another dose.
+fn Ledger.after_feeding(self, nitrogen: F64) -> Ledger {
+  Ledger { ..self, fed: @fed + nitrogen, expected: @expected + nitrogen }
+}
+
 pub fn Audited.after_dose(self, level: NonNegative, volume: Positive, day: F64) -> Audited {
   proved require @pools.needs_dose(level, volume)
 
@@ -197,12 +203,13 @@ pub fn Audited.after_dose(self, level: NonNegative, volume: Positive, day: F64) 
     succeeds
   }
 
-  ammonia = level * volume
-  audit(Pools { ..@pools, ammonia }, @ledger.after_food(ammonia - @pools.ammonia), @tolerance, day)
+  ledger = @ledger.after_dose(@pools, level, volume)
+  audit(@pools.after_dose(level, volume), ledger, @tolerance, day)
 }
 
-fn Ledger.after_food(self, nitrogen: F64) -> Ledger {
-  Ledger { ..self, fed: @fed + nitrogen, expected: @expected + nitrogen }
+// What a dose adds counts as food.
+fn Ledger.after_dose(self, before: Pools, level: NonNegative, volume: Positive) -> Ledger {
+  @after_feeding(level * volume - before.ammonia)
 }
 
 // The tank and the ledger both lose what's really taken, which may be less than `capacity`.
@@ -227,18 +234,15 @@ pub fn Audited.after_removal(self, capacity: NonNegative, day: F64) -> Audited {
   // Only rounding can make a removal abort a run, however large it is.
   claim if is_aquarium_sized(self) and has_room_for_rounding(self) { succeeds }
 
-  taken = @pools.removable(capacity)
-  ledger = Ledger {
-    ..@ledger,
-    removed: @ledger.removed + taken,
-    expected: @ledger.expected - taken,
-  }
-
-  audit(Pools { ..@pools, ammonia: @pools.ammonia - taken }, ledger, @tolerance, day)
+  ledger = @ledger.after_removal(@pools, capacity)
+  audit(@pools.after_removal(capacity), ledger, @tolerance, day)
 }
 
-// The ledger's amounts come from the water that's moved. If they came from the tank's totals before
-// and after, a mistake in the mixing would balance itself.
+fn Ledger.after_removal(self, before: Pools, capacity: NonNegative) -> Ledger {
+  taken = before.removable(capacity)
+  Ledger { ..self, removed: @removed + taken, expected: @expected - taken }
+}
+
 pub fn Audited.after_water_change(
   self,
   share: Fraction,
@@ -261,14 +265,25 @@ pub fn Audited.after_water_change(
     succeeds
   }
 
-  drained = share * @pools.dissolved()
-  refilled = share * volume * (fresh.ammonia + fresh.nitrite + fresh.nitrate)
-  ledger = Ledger {
-    ..@ledger,
-    drained: @ledger.drained + drained,
-    refilled: @ledger.refilled + refilled,
-    expected: @ledger.expected - drained + refilled,
-  }
-
+  ledger = @ledger.after_water_change(@pools, share, volume, fresh)
   audit(@pools.after_water_change(share, volume, fresh), ledger, @tolerance, day)
+}
+
+// These amounts come from the water that's moved. If they came from the tank's totals before and
+// after, a mistake in the mixing would balance itself.
+fn Ledger.after_water_change(
+  self,
+  before: Pools,
+  share: Fraction,
+  volume: Positive,
+  fresh: Water,
+) -> Ledger {
+  drained = share * before.dissolved()
+  refilled = share * volume * (fresh.ammonia + fresh.nitrite + fresh.nitrate)
+  Ledger {
+    ..self,
+    drained: @drained + drained,
+    refilled: @refilled + refilled,
+    expected: @expected - drained + refilled,
+  }
 }

@@ -1,4 +1,4 @@
-// Where a tank's nitrogen is, and how feedings, removals and water changes move it.
+// Where a tank's nitrogen is, and how feedings, doses, removals and water changes move it.
 
 pub type NonNegative = F64 where 0.0 <= it <= F64.max_value()
 pub type Positive = F64 where 0.0 < it <= F64.max_value()
@@ -91,8 +91,22 @@ pub fn Pools.needs_dose(self, level: NonNegative, volume: Positive) -> Bool {
   side_of(@levels(volume).ammonia, level) == :below and @ammonia < level * volume
 }
 
+// Brings the ammonia up to `level` mg/L. It's set and not added to, so that rounding can't leave it
+// short, and in need of another dose.
+pub fn Pools.after_dose(self, level: NonNegative, volume: Positive) -> Pools {
+  claim if has_no_negative(self) { has_no_negative(result) }
+
+  Pools { ..self, ammonia: level * volume }
+}
+
 // The milligrams that a remover good for `capacity` takes out. It can't take more than is there.
 pub fn Pools.removable(self, capacity: NonNegative) -> F64 { min(capacity, @ammonia) }
+
+pub fn Pools.after_removal(self, capacity: NonNegative) -> Pools {
+  claim if has_no_negative(self) { has_no_negative(result) }
+
+  Pools { ..self, ammonia: @ammonia - @removable(capacity) }
+}
 
 // Drains a share of the water and refills the tank. The bacteria live on surfaces, so they stay.
 pub fn Pools.after_water_change(self, share: Fraction, volume: Positive, fresh: Water) -> Pools {

@@ -10,6 +10,15 @@ test "a feeding adds only ammonia" {
   expect cycling.after_feeding(15.0) == Pools { ..cycling, ammonia: 215.0 }
 }
 
+test "a dose sets only ammonia" {
+  expect cycling.after_dose(3.0, 100.0) == Pools { ..cycling, ammonia: 300.0 }
+}
+
+test "a removal lowers only ammonia, and not below zero" {
+  expect cycling.after_removal(15.0) == Pools { ..cycling, ammonia: 185.0 }
+  expect cycling.after_removal(201.0) == Pools { ..cycling, ammonia: 0.0 }
+}
+
 test "a water change mixes in fresh water, and leaves the bacteria" {
   expect cycling.after_water_change(0.0, 100.0, tap) == cycling
   expect cycling.after_water_change(0.25, 100.0, tap)
