@@ -1,6 +1,8 @@
 // How fast the bacteria move nitrogen from one form to another.
 import ./tank { NonNegative, Pools, Positive, has_no_negative, is_not_negative }
 
+pub type Bacteria = aob | nob
+
 pub type Yield = F64 where 0.0 < it < 1.0
 
 // One population's rate constants.

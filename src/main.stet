@@ -8,11 +8,12 @@ import cli
 import io
 import system
 import ./balance { Abort }
-import ./kinetics { Population }
+import ./kinetics { Bacteria, Population }
+import ./plan { Plan }
 import ./plan_file
 import ./report { Style }
 import ./schedule { to_days }
-import ./simulation { Ending, Plan }
+import ./simulation { Ending }
 
 // The plan that's run is the one that was read, and every row is from that run's books.
 claim before simulation.run(used, _, _) {
@@ -83,7 +84,7 @@ fn warn_of_lost_population() {
   io.print_error("nitrify: {report.lost_population_warning()}")
 }
 
-fn warn_of_sensitivity(populations: [Text]) {
+fn warn_of_sensitivity(populations: [Bacteria]) {
   io.print_error("nitrify: {report.sensitivity_warning(populations)}")
 }
 

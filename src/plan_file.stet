@@ -1,9 +1,9 @@
 // Reads a plan from its text. Each line is a setting, `name = value`, or an entry in the schedule.
 import time
 import ./kinetics { Kinetics, Population, Yield }
+import ./plan { Plan }
 import ./routine { Comparison, PassCount }
 import ./schedule { Action, Entry, Period, Time }
-import ./simulation { Plan }
 import ./solver { Accuracy }
 import ./tank { Form, Fraction, NonNegative, Positive, Side, Water }
 

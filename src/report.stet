@@ -1,6 +1,7 @@
 // The text of a run's output: a table to read, CSV to plot, or a summary to compare.
 import printf
 import ./balance { Abort, Audited }
+import ./kinetics { Bacteria }
 import ./peaks { Peaks }
 import ./rounding { two_decimals }
 import ./schedule { Action, Event, to_days }
@@ -110,8 +111,9 @@ pub fn lost_population_warning() -> Text {
   "warning: a population fell below {trace_mass} mg, so whether and when it regrows is unreliable"
 }
 
-pub fn sensitivity_warning(populations: [Text]) -> Text {
-  "warning: this plan is sensitive, since its {populations.join(" and ")} can boom and crash, so the levels and any verdict may be far off"
+pub fn sensitivity_warning(populations: [Bacteria]) -> Text {
+  names = populations.map(bacteria => bacteria.name.upper_ascii()).join(" and ")
+  "warning: this plan is sensitive, since its {names} can boom and crash, so the levels and any verdict may be far off"
 }
 
 fn describe(action: Action) -> Text {

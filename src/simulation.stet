@@ -1,36 +1,12 @@
 // Runs a plan from start to end: the solver between events, and the audit after everything.
 import ./balance { Abort, Audited }
-import ./kinetics { Kinetics }
 import ./peaks { Peaks }
+import ./plan { Plan }
 import ./routine { Streak, calls_for }
-import ./schedule { Action, Entry, Event, Period, Schedule, Time, to_days }
-import ./solver { Accuracy, Solver }
+import ./schedule { Entry, Event, Schedule, Time, to_days }
+import ./solver { Solver }
 import ./tally { Tally }
-import ./tank { Levels, NonNegative, Pools, Positive, Water, equals_limit }
-
-pub data Plan {
-  kinetics: Kinetics,
-  start_water: Water,
-  start_aob: NonNegative,
-  start_nob: NonNegative,
-  fresh_water: Water,
-  entries: List<Entry>,
-  ready_test: Entry? = none,
-  duration: Period,
-  report_every: Period,
-  tolerance: NonNegative,
-  accuracy: Accuracy,
-}
-
-pub fn Plan.has_removal(self) -> Bool { @entries.any(entry => entry.action is :remove_ammonia(_)) }
-
-// The names of the populations that make a plan sensitive.
-pub fn Plan.sensitive_populations(self) -> List<Text> {
-  var names = List<Text>()
-  if @start_aob > 0.0 and @kinetics.aob.can_boom_and_crash() { names.push("AOB") }
-  if @start_nob > 0.0 and @kinetics.nob.can_boom_and_crash() { names.push("NOB") }
-  names
-}
+import ./tank { Levels, Pools, Positive, equals_limit }
 
 pub type Verdict = ready | not_ready
 

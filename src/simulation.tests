@@ -1,5 +1,7 @@
-import ./kinetics { Population }
+import ./kinetics { Kinetics, Population }
 import ./samples { amounts, ordinary }
+import ./schedule { Action }
+import ./tank { Water }
 
 const cycle = Plan {
   kinetics: ordinary,
