@@ -1,4 +1,8 @@
 // Runs a plan from start to end: the solver between events, and the audit after everything.
+//
+// For each event, `run` has `integrate` bring the tank up to its time, and `apply` carry it out.
+part simulation_spec
+
 import ./balance { Abort, Audited }
 import ./peaks { Peaks }
 import ./plan { Plan }
@@ -147,104 +151,6 @@ pub fn run<E>(
   Ending { state, at: now, verdict, tally, peaks, has_lost_population: stepper.has_lost_population }
 }
 
-// The time of the schedule's latest event if `back` is 1, or of the one before it if it's 2. Before
-// the first, it's the start.
-spec fn event_time(back: Int) -> Duration {
-  calls = Schedule.next.calls
-  if 1 <= back <= calls.size and calls[calls.size - back].result is some(some(event)) {
-    event.at
-  } else {
-    0s
-  }
-}
-
-// A skipped event leaves the state that it found.
-spec fn is_left_by_last_event(state: Audited) -> Bool {
-  if apply called {
-    last apply(_, found, _, _) returned applied and identical(state, applied else found)
-  }
-}
-
-data Reading { at: Time, levels: Levels }
-
-fn take_reading(state: Audited, volume: Positive, at: Time) -> Reading {
-  spec pools = state.pools
-  claim result.at == at
-  claim identical(result.levels, Levels {
-    ammonia: pools.ammonia / volume,
-    nitrite: pools.nitrite / volume,
-    nitrate: pools.nitrate / volume,
-  })
-
-  Reading { at, levels: state.pools.levels(volume) }
-}
-
-// It's the starting state, or else the clock has just moved, and only the bacteria have been at
-// work.
-spec fn is_untouched_at_new_moment(state: Audited) -> Bool {
-  if Schedule.next called {
-    event_time(back: 1) != event_time(back: 2)
-      and last integrate returned grown
-      and identical(state, grown)
-  } else {
-    last Audited.new returned opened and identical(state, opened)
-  }
-}
-
-spec fn is_this_moments_reading(levels: Levels) -> Bool {
-  last take_reading returned reading
-    and reading.at == event_time(back: 1)
-    and identical(levels, reading.levels)
-}
-
-spec fn tests_scheduled() -> Int {
-  Schedule.next.calls.count(
-    call => call.result is some(some(event)) and event.action is :test_water(_)
-  )
-}
-
-// Every state comes from an audit, whether it follows a step or an entry.
-spec fn covers_every_state(peaks: Peaks?, volume: F64) -> Bool {
-  if peaks is some(found) {
-    found.volume == volume and every balance.audit returned state { found.covers(state.pools) }
-  }
-}
-
-spec fn has_only_risen(before: Peaks?, after: Peaks?) -> Bool {
-  if before is some(lower) {
-    after is some(higher) and higher.is_at_least(lower)
-  } else {
-    after is none
-  }
-}
-
-// This is their order at any one moment. The test is first, since nothing else happens if it ends
-// the run. Reports are next, so that they show the water before any entry.
-fn all_entries(plan: Plan) -> List<Entry> {
-  claim match plan.ready_test {
-    some(entry) => identical(result, [entry] + report_entries(plan) + plan.entries)
-    none => identical(result, report_entries(plan) + plan.entries)
-  }
-
-  tests: List<Entry> = if plan.ready_test is some(entry) { [entry] } else { [] }
-  tests + report_entries(plan) + plan.entries
-}
-
-// The run's end always has a report.
-fn report_entries(plan: Plan) -> List<Entry> {
-  claim every entry in result { entry.action is :report }
-
-  [
-    Entry { action: :report, at: 0s, period: plan.report_every, until: plan.duration - 1us },
-    Entry { action: :report, at: plan.duration },
-  ]
-}
-
-// Days are floats. For the first million, which is 2,700 years, they round by under a millisecond.
-spec fn is_timed(start_day: F64, days: F64) -> Bool { 0.0 <= start_day <= 1e6 and days <= 1e6 }
-
-const day_rounding = 1e-8
-
 // Lets the bacteria work for `days`, and audits each step. Time is counted from the start of this
 // stretch, so that the short steps after an event aren't lost in rounding late in a run.
 fn integrate(
@@ -303,29 +209,6 @@ fn integrate(
   state
 }
 
-proof fn step_ends_on_time(start_day: F64, days: F64, elapsed: F64, step: F64) {
-  require 0.0 <= elapsed < days, 0.0 < step <= days - elapsed
-
-  spec end = if step == days - elapsed { days } else { elapsed + step }
-  claim if is_timed(start_day, days) {
-    start_day <= start_day + end <= start_day + days + day_rounding
-  }
-
-  claim if is_timed(start_day, days) {
-    (start_day + (days - (days - elapsed)) + step - (start_day + end)).abs() <= day_rounding
-  }
-}
-
-// A condition goes by the moment's reading, but a dose goes by what earlier lines have left.
-spec fn is_skipped(event: Event, reading: Levels, pools: Pools, volume: F64) -> Bool {
-  not calls_for(reading, event.condition)
-    or event.action is :test_water(_)
-    or (event.action is :dose(level)
-      and (pools.ammonia / volume >= level
-        or equals_limit(pools.ammonia / volume, level)
-        or pools.ammonia >= level * volume))
-}
-
 // Returns none if the event is skipped, or is a test, which has no row and leaves the tank alone.
 fn apply(plan: Plan, state: Audited, event: Event, reading: Levels) -> Audited? {
   spec today = to_days(event.at)
@@ -364,4 +247,40 @@ fn apply(plan: Plan, state: Audited, event: Event, reading: Levels) -> Audited? 
     :remove_ammonia(capacity) => state.after_removal(capacity, day)
     :change_water(share) => state.after_water_change(share, volume, plan.fresh_water, day)
   }
+}
+
+data Reading { at: Time, levels: Levels }
+
+fn take_reading(state: Audited, volume: Positive, at: Time) -> Reading {
+  spec pools = state.pools
+  claim result.at == at
+  claim identical(result.levels, Levels {
+    ammonia: pools.ammonia / volume,
+    nitrite: pools.nitrite / volume,
+    nitrate: pools.nitrate / volume,
+  })
+
+  Reading { at, levels: state.pools.levels(volume) }
+}
+
+// This is their order at any one moment. The test is first, since nothing else happens if it ends
+// the run. Reports are next, so that they show the water before any entry.
+fn all_entries(plan: Plan) -> List<Entry> {
+  claim match plan.ready_test {
+    some(entry) => identical(result, [entry] + report_entries(plan) + plan.entries)
+    none => identical(result, report_entries(plan) + plan.entries)
+  }
+
+  tests: List<Entry> = if plan.ready_test is some(entry) { [entry] } else { [] }
+  tests + report_entries(plan) + plan.entries
+}
+
+// The run's end always has a report.
+fn report_entries(plan: Plan) -> List<Entry> {
+  claim every entry in result { entry.action is :report }
+
+  [
+    Entry { action: :report, at: 0s, period: plan.report_every, until: plan.duration - 1us },
+    Entry { action: :report, at: plan.duration },
+  ]
 }
