@@ -13,34 +13,63 @@ pub data Mistake { line: Int?, message: Text }
 const default_accuracy: Accuracy = 1e-6
 
 pub fn parse(text: Str) -> Plan {
-  var settings = Settings { by_name: Map() }, entries = List<Entry>()
-  var ready: (Int, Entry)? = none  // with its line
+  var draft = Draft {}
   for index, whole_line in text.trim_prefix("\u{feff}").lines() {
-    line = index + 1
-
-    // An editor may show what follows one as a line of its own, though it's part of a comment.
-    if whole_line.trim().has('\r') {
-      fail Mistake { line, message: "this line has a carriage return in the middle" }
-    }
-
-    // An `=` that follows an `if` is a mistake in a condition, and doesn't make a setting.
-    (content, _) = whole_line.cut('#')
-    if content.cut('=') is (name, some(value)) and not name.words().has("if") {
-      settings.add(Value { line, name: name.trim(), text: value.trim() })
-    } else if not content.is_blank() {
-      entry = parse_entry(line, content.words().list())
-      if entry.action is not :test_water(_) {
-        entries.push(entry)
-      } else if entry.condition.is_empty() {
-        fail Mistake { line, message: "ready needs a condition, such as if ammonia < 0.25" }
-      } else if ready is some((earlier, _)) {
-        fail Mistake { line, message: "ready was already given on line {earlier}" }
-      } else {
-        ready = (line, entry)
-      }
-    }
+    draft.add_line(index + 1, whole_line)
   }
 
+  draft.into_plan()
+}
+
+// What the lines so far have given. Each is checked as it's added, so that the first mistake in the
+// file is the one that's reported.
+type Draft {
+  settings: Settings = Settings { by_name: Map() },
+  entries: List<Entry> = [],
+  ready: ReadyLine? = none,
+}
+
+data ReadyLine { line: Int, entry: Entry }
+
+fn Draft.add_line(edit self, line: Int, text: Str) {
+  // An editor may show what follows one as a line of its own, though it's part of a comment.
+  if text.trim().has('\r') {
+    fail Mistake { line, message: "this line has a carriage return in the middle" }
+  }
+
+  // An `=` that follows an `if` is a mistake in a condition, and doesn't make a setting.
+  (content, _) = text.cut('#')
+  if content.cut('=') is (name, some(value)) and not name.words().has("if") {
+    @settings.add(Value { line, name: name.trim(), text: value.trim() })
+    return
+  }
+
+  words = content.words().list()
+  match words[..] {
+    [] => {}
+    ["ready", "after", count, ..] => @add_ready_line(line, count, words[3..])
+    [verb, amount, ..] =>
+      @entries.push(parse_entry(line, parse_action(line, verb, amount), words[2..]))
+    [_] => fail unknown_line(line)
+  }
+}
+
+fn Draft.add_ready_line(edit self, line: Int, count: Str, rest: [Str]) {
+  passes = Value { line, name: "ready after", text: count }.pass_count()
+  entry = parse_entry(line, :test_water(passes), rest)
+  if entry.condition.is_empty() {
+    fail Mistake { line, message: "ready needs a condition, such as if ammonia < 0.25" }
+  }
+
+  if @ready is some(earlier) {
+    fail Mistake { line, message: "ready was already given on line {earlier.line}" }
+  }
+
+  @ready = ReadyLine { line, entry }
+}
+
+fn Draft.into_plan(take self) -> Plan {
+  Draft { settings, entries, ready } = take self
   Plan {
     kinetics: Kinetics {
       volume: settings.required("volume").positive(),
@@ -52,7 +81,7 @@ pub fn parse(text: Str) -> Plan {
     start_nob: settings.required("start.nob").non_negative(),
     fresh_water: settings.water("fresh"),
     entries,
-    ready_test: ready.map(((_, entry)) => entry),
+    ready_test: ready?.entry,
     duration: settings.required("duration").period(),
     report_every: settings.required("report_every").period(),
     tolerance: settings.required("tolerance").non_negative(),
@@ -60,32 +89,34 @@ pub fn parse(text: Str) -> Plan {
   }
 }
 
-// Reads an entry, and the condition that it may end with.
-fn parse_entry(line: Int, words: [Str]) -> Entry {
-  position = words.find("if") else return parse_timed_action(line, words)
-  entry = parse_timed_action(line, words[..position])
+fn parse_action(line: Int, verb: Str, amount: Str) -> Action {
+  value = Value { line, name: verb, text: amount }
+  match verb {
+    "feed" => :feed(value.non_negative())
+    "dose" => :dose(value.non_negative())
+    "remove" => :remove_ammonia(value.non_negative())
+    "change" => :change_water(value.percentage())
+    else => fail unknown_line(line)
+  }
+}
+
+fn unknown_line(line: Int) -> Mistake {
+  Mistake {
+    line,
+    message: "expected NAME = VALUE, feed MG, dose LEVEL, remove MG, change PERCENT% or ready after N",
+  }
+}
+
+// Reads the words after an action: its times, and the condition that they may end with.
+fn parse_entry(line: Int, action: Action, words: [Str]) -> Entry {
+  position = words.find("if") else return parse_times(line, action, words)
+  entry = parse_times(line, action, words[..position])
   Entry { ..entry, condition: parse_condition(line, words[position + 1..]) }
 }
 
-// Reads `feed MG`, `dose LEVEL`, `remove MG`, `change PERCENT%` or `ready after N`, and then
-// `at TIME [every TIME [until TIME]]`.
-fn parse_timed_action(line: Int, words: [Str]) -> Entry {
-  action: Action = match words {
-    ["feed", amount, ..] => :feed(Value { line, name: "feed", text: amount }.non_negative())
-    ["dose", level, ..] => :dose(Value { line, name: "dose", text: level }.non_negative())
-    ["remove", amount, ..] =>
-      :remove_ammonia(Value { line, name: "remove", text: amount }.non_negative())
-    ["change", share, ..] => :change_water(Value { line, name: "change", text: share }.percentage())
-    ["ready", "after", count, ..] =>
-      :test_water(Value { line, name: "ready after", text: count }.pass_count())
-    else => fail Mistake {
-      line,
-      message: "expected NAME = VALUE, feed MG, dose LEVEL, remove MG, change PERCENT% or ready after N",
-    }
-  }
-
-  times = if action is :test_water(_) { words[3..] } else { words[2..] }
-  (first, period, last): (Str, Str?, Str?) = match times {
+// Reads `at TIME [every TIME [until TIME]]`.
+fn parse_times(line: Int, action: Action, words: [Str]) -> Entry {
+  (first, period, last): (Str, Str?, Str?) = match words {
     ["at", a] => (a, none, none)
     ["at", a, "every", b] => (a, b, none)
     ["at", a, "every", b, "until", c] => (a, b, c)

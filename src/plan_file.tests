@@ -71,6 +71,21 @@ test "each required setting is missed by name" {
     == Mistake { line: none, message: "{line.cut(' ').0} isn't set" }
 }
 
+test "of several missing settings, the tank's are asked for before the run's" {
+  names = [
+    "volume", "aob.max_growth", "aob.half_saturation", "aob.yield", "nob.max_growth",
+    "nob.half_saturation", "nob.yield", "start.aob", "start.nob", "duration", "report_every",
+    "tolerance",
+  ]
+  var text = ""
+  for name in names {
+    expect mistake_in(text) == Mistake { line: none, message: "{name} isn't set" }
+    line = least_plan.lines().first_where(setting => setting.starts_with(name))
+      else panic("it's required")
+    text += "{line}\n"
+  }
+}
+
 test "a mistake is reported with its line" {
   (line, message) = each(
     ("volme = 1", "there's no setting called \"volme\""),
