@@ -1,14 +1,11 @@
 // Reads a plan from its text. Each line is a setting, `name = value`, or an entry in the schedule.
-import time
-import ./kinetics { Kinetics, Population, Yield }
+import ./kinetics { Kinetics, Population }
 import ./plan { Plan }
-import ./routine { Comparison, PassCount }
-import ./schedule { Action, Entry, Period, Time }
+import ./plan_value { Mistake, Value }
+import ./routine { Comparison }
+import ./schedule { Action, Entry }
 import ./solver { Accuracy }
-import ./tank { Form, Fraction, NonNegative, Positive, Side, Water }
-
-// A setting that's missing has no line.
-pub data Mistake { line: Int?, message: Text }
+import ./tank { Form, NonNegative, Side, Water }
 
 const default_accuracy: Accuracy = 1e-6
 
@@ -72,29 +69,30 @@ fn Draft.into_plan(take self) -> Plan {
   Draft { settings, entries, ready } = take self
   Plan {
     kinetics: Kinetics {
-      volume: settings.required("volume").positive(),
+      volume: settings.required("volume").number(:positive),
       aob: settings.population("aob"),
       nob: settings.population("nob"),
     },
     start_water: settings.water("start"),
-    start_aob: settings.required("start.aob").non_negative(),
-    start_nob: settings.required("start.nob").non_negative(),
+    start_aob: settings.required("start.aob").number(:non_negative),
+    start_nob: settings.required("start.nob").number(:non_negative),
     fresh_water: settings.water("fresh"),
     entries,
     ready_test: ready?.entry,
     duration: settings.required("duration").period(),
     report_every: settings.required("report_every").period(),
-    tolerance: settings.required("tolerance").non_negative(),
-    accuracy: settings.by_name.get("accuracy").map(value => value.accuracy()) else default_accuracy,
+    tolerance: settings.required("tolerance").number(:non_negative),
+    accuracy: settings.by_name.get("accuracy").map(value => value.number(:accuracy))
+      else default_accuracy,
   }
 }
 
 fn parse_action(line: Int, verb: Str, amount: Str) -> Action {
   value = Value { line, name: verb, text: amount }
   match verb {
-    "feed" => :feed(value.non_negative())
-    "dose" => :dose(value.non_negative())
-    "remove" => :remove_ammonia(value.non_negative())
+    "feed" => :feed(value.number(:non_negative))
+    "dose" => :dose(value.number(:non_negative))
+    "remove" => :remove_ammonia(value.number(:non_negative))
     "change" => :change_water(value.percentage())
     else => fail unknown_line(line)
   }
@@ -152,7 +150,7 @@ fn parse_condition(line: Int, words: [Str]) -> List<Comparison> {
       else => fail bad_condition(line, words)
     }
 
-    limit = Value { line, name: "the condition's level", text: level }.non_negative()
+    limit = Value { line, name: "the condition's level", text: level }.number(:non_negative)
     condition.push(Comparison { form, side, limit })
   }
 
@@ -173,7 +171,7 @@ fn Settings.add(edit self, take value: Value) {
     fail Mistake { line: value.line, message: "{name} was already set on line {earlier.line}" }
   }
 
-  value.check_setting()
+  check_setting(value)
   @by_name[name] = value
 }
 
@@ -182,7 +180,7 @@ fn Settings.required(self, name: Str) -> Value {
 }
 
 fn Settings.zero_unless_set(self, name: Str) -> NonNegative {
-  if @by_name.get(name) is some(value) { value.non_negative() } else { 0.0 }
+  if @by_name.get(name) is some(value) { value.number(:non_negative) } else { 0.0 }
 }
 
 fn Settings.water(self, prefix: Str) -> Water {
@@ -195,103 +193,25 @@ fn Settings.water(self, prefix: Str) -> Water {
 
 fn Settings.population(self, prefix: Str) -> Population {
   Population {
-    max_growth: @required("{prefix}.max_growth").non_negative(),
-    half_saturation: @required("{prefix}.half_saturation").positive(),
-    yield: @required("{prefix}.yield").yield(),
+    max_growth: @required("{prefix}.max_growth").number(:non_negative),
+    half_saturation: @required("{prefix}.half_saturation").number(:positive),
+    yield: @required("{prefix}.yield").number(:yield),
     decay: @zero_unless_set("{prefix}.decay"),
   }
 }
 
-// A value as the user wrote it, with what's needed to point at it.
-data Value { line: Int, name: Text, text: Text }
-
-fn Value.should_be(self, expected: Str) -> Mistake {
-  Mistake { line: @line, message: "{@name} should be {expected}, but is \"{@text}\"" }
-}
-
 // Each setting is checked as its line is read, so that the first mistake in the file is reported.
-fn Value.check_setting(self) {
-  match @name {
-    "volume" | "aob.half_saturation" | "nob.half_saturation" => _ = @positive()
-    "duration" | "report_every" => _ = @period()
-    "accuracy" => _ = @accuracy()
-    "aob.yield" | "nob.yield" => _ = @yield()
-    "tolerance" | "start.aob" | "start.nob" => _ = @non_negative()
-    "start.ammonia" | "start.nitrite" | "start.nitrate" => _ = @non_negative()
-    "fresh.ammonia" | "fresh.nitrite" | "fresh.nitrate" => _ = @non_negative()
-    "aob.max_growth" | "nob.max_growth" | "aob.decay" | "nob.decay" => _ = @non_negative()
-    else => fail Mistake { line: @line, message: "there's no setting called \"{@name}\"" }
+fn check_setting(value: Value) {
+  match value.name {
+    "volume" | "aob.half_saturation" | "nob.half_saturation" => _ = value.number(:positive)
+    "duration" | "report_every" => _ = value.period()
+    "accuracy" => _ = value.number(:accuracy)
+    "aob.yield" | "nob.yield" => _ = value.number(:yield)
+    "tolerance" | "start.aob" | "start.nob" => _ = value.number(:non_negative)
+    "start.ammonia" | "start.nitrite" | "start.nitrate" => _ = value.number(:non_negative)
+    "fresh.ammonia" | "fresh.nitrite" | "fresh.nitrate" => _ = value.number(:non_negative)
+    "aob.max_growth" | "nob.max_growth" | "aob.decay" | "nob.decay" =>
+      _ = value.number(:non_negative)
+    else => fail Mistake { line: value.line, message: "there's no setting called \"{value.name}\"" }
   }
-}
-
-// The sign is refused by its spelling, so that -0 doesn't get in and print as a negative amount.
-fn unsigned(text: Str) -> F64? {
-  if text.starts_with("-") { none } else { text.to_float() }
-}
-
-// 1e-400 rounds to zero too, but a population that small would grow, and one of zero never does.
-fn is_spelled_zero(number: Str) -> Bool {
-  lower = number.lower_ascii()
-  (digits, _) = lower.cut('e')
-  not digits.bytes.any(byte => byte is '1'..='9')
-}
-
-fn Value.check_not_rounded_to_zero(self, digits: Str, number: F64) {
-  if number == 0.0 and not is_spelled_zero(digits) {
-    fail Mistake { line: @line, message: "{@name} is too small to tell from 0, at \"{@text}\"" }
-  }
-}
-
-fn Value.non_negative(self) -> NonNegative {
-  if unsigned(@text) is some(x) and NonNegative.of(x) is some(number) {
-    @check_not_rounded_to_zero(@text, number)
-    return number
-  }
-
-  fail @should_be("a number that's 0 or more")
-}
-
-fn Value.positive(self) -> Positive {
-  if unsigned(@text) is some(x) and Positive.of(x) is some(number) { return number }
-  fail @should_be("a number above 0")
-}
-
-fn Value.yield(self) -> Yield {
-  if unsigned(@text) is some(x) and Yield.of(x) is some(number) { return number }
-  fail @should_be("a number above 0 and below 1")
-}
-
-fn Value.accuracy(self) -> Accuracy {
-  if unsigned(@text) is some(x) and Accuracy.of(x) is some(number) { return number }
-  fail @should_be("a number from 1e-10 to 0.01")
-}
-
-fn Value.percentage(self) -> Fraction {
-  if @text.strip_suffix("%") is some(digits)
-      and unsigned(digits) is some(percent)
-      and Fraction.of(percent / 100.0) is some(share) {
-    @check_not_rounded_to_zero(digits, share)
-    return share
-  }
-
-  fail @should_be("from 0% to 100%")
-}
-
-// A count beyond 2^56 is read as that, since no run gets through so many tests either.
-fn Value.pass_count(self) -> PassCount {
-  if @text.bytes.parse_size_clamped() is some(n) and PassCount.of(n) is some(count) { return count }
-  fail @should_be("a whole number from 1")
-}
-
-fn Value.time(self) -> Time {
-  if time.parse_duration(@text) is some(length) and Time.of(length) is some(at) { return at }
-  fail @should_be("a time since the start, such as 0d, 12h or 1.5d")
-}
-
-fn Value.period(self) -> Period {
-  if time.parse_duration(@text) is some(length) and Period.of(length) is some(period) {
-    return period
-  }
-
-  fail @should_be("a length of time above 0, such as 12h or 1.5d")
 }
