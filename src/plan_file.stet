@@ -1,13 +1,11 @@
 // Reads a plan from its text. Each line is a setting, `name = value`, or an entry in the schedule.
 import ./kinetics { Kinetics, Population }
 import ./plan { Plan }
+import ./plan_settings { Settings }
 import ./plan_value { Mistake, Value }
 import ./routine { Comparison }
 import ./schedule { Action, Entry }
-import ./solver { Accuracy }
-import ./tank { Form, NonNegative, Side, Water }
-
-const default_accuracy: Accuracy = 1e-6
+import ./tank { Form, Side, Water }
 
 pub fn parse(text: Str) -> Plan {
   var draft = Draft {}
@@ -20,11 +18,7 @@ pub fn parse(text: Str) -> Plan {
 
 // What the lines so far have given. Each is checked as it's added, so that the first mistake in the
 // file is the one that's reported.
-type Draft {
-  settings: Settings = Settings { by_name: Map() },
-  entries: List<Entry> = [],
-  ready: ReadyLine? = none,
-}
+type Draft { settings: Settings = Settings(), entries: List<Entry> = [], ready: ReadyLine? = none }
 
 data ReadyLine { line: Int, entry: Entry }
 
@@ -65,25 +59,43 @@ fn Draft.add_ready_line(edit self, line: Int, count: Str, rest: [Str]) {
   @ready = ReadyLine { line, entry }
 }
 
+// If several settings are missing, the first that's asked for here is reported.
 fn Draft.into_plan(take self) -> Plan {
   Draft { settings, entries, ready } = take self
   Plan {
     kinetics: Kinetics {
-      volume: settings.required("volume").number(:positive),
-      aob: settings.population("aob"),
-      nob: settings.population("nob"),
+      volume: settings.number(:volume),
+      aob: Population {
+        max_growth: settings.number(:aob_max_growth),
+        half_saturation: settings.number(:aob_half_saturation),
+        yield: settings.number(:aob_yield),
+        decay: settings.number(:aob_decay),
+      },
+      nob: Population {
+        max_growth: settings.number(:nob_max_growth),
+        half_saturation: settings.number(:nob_half_saturation),
+        yield: settings.number(:nob_yield),
+        decay: settings.number(:nob_decay),
+      },
     },
-    start_water: settings.water("start"),
-    start_aob: settings.required("start.aob").number(:non_negative),
-    start_nob: settings.required("start.nob").number(:non_negative),
-    fresh_water: settings.water("fresh"),
+    start_water: Water {
+      ammonia: settings.number(:start_ammonia),
+      nitrite: settings.number(:start_nitrite),
+      nitrate: settings.number(:start_nitrate),
+    },
+    start_aob: settings.number(:start_aob),
+    start_nob: settings.number(:start_nob),
+    fresh_water: Water {
+      ammonia: settings.number(:fresh_ammonia),
+      nitrite: settings.number(:fresh_nitrite),
+      nitrate: settings.number(:fresh_nitrate),
+    },
     entries,
     ready_test: ready?.entry,
-    duration: settings.required("duration").period(),
-    report_every: settings.required("report_every").period(),
-    tolerance: settings.required("tolerance").number(:non_negative),
-    accuracy: settings.by_name.get("accuracy").map(value => value.number(:accuracy))
-      else default_accuracy,
+    duration: settings.period(:duration),
+    report_every: settings.period(:report_every),
+    tolerance: settings.number(:tolerance),
+    accuracy: settings.number(:accuracy),
   }
 }
 
@@ -161,57 +173,4 @@ fn bad_condition(line: Int, words: [Str]) -> Mistake {
   Value { line, name: "the condition", text: words.join(" ") }.should_be(
     "ammonia, nitrite or nitrate, then < or >, then a level, with \"and\" before any more"
   )
-}
-
-type Settings { by_name: Map<Text, Value> }
-
-fn Settings.add(edit self, take value: Value) {
-  name = value.name
-  if @by_name.get(name) is some(earlier) {
-    fail Mistake { line: value.line, message: "{name} was already set on line {earlier.line}" }
-  }
-
-  check_setting(value)
-  @by_name[name] = value
-}
-
-fn Settings.required(self, name: Str) -> Value {
-  @by_name.get(name) else fail Mistake { line: none, message: "{name} isn't set" }
-}
-
-fn Settings.zero_unless_set(self, name: Str) -> NonNegative {
-  if @by_name.get(name) is some(value) { value.number(:non_negative) } else { 0.0 }
-}
-
-fn Settings.water(self, prefix: Str) -> Water {
-  Water {
-    ammonia: @zero_unless_set("{prefix}.ammonia"),
-    nitrite: @zero_unless_set("{prefix}.nitrite"),
-    nitrate: @zero_unless_set("{prefix}.nitrate"),
-  }
-}
-
-fn Settings.population(self, prefix: Str) -> Population {
-  Population {
-    max_growth: @required("{prefix}.max_growth").number(:non_negative),
-    half_saturation: @required("{prefix}.half_saturation").number(:positive),
-    yield: @required("{prefix}.yield").number(:yield),
-    decay: @zero_unless_set("{prefix}.decay"),
-  }
-}
-
-// Each setting is checked as its line is read, so that the first mistake in the file is reported.
-fn check_setting(value: Value) {
-  match value.name {
-    "volume" | "aob.half_saturation" | "nob.half_saturation" => _ = value.number(:positive)
-    "duration" | "report_every" => _ = value.period()
-    "accuracy" => _ = value.number(:accuracy)
-    "aob.yield" | "nob.yield" => _ = value.number(:yield)
-    "tolerance" | "start.aob" | "start.nob" => _ = value.number(:non_negative)
-    "start.ammonia" | "start.nitrite" | "start.nitrate" => _ = value.number(:non_negative)
-    "fresh.ammonia" | "fresh.nitrite" | "fresh.nitrate" => _ = value.number(:non_negative)
-    "aob.max_growth" | "nob.max_growth" | "aob.decay" | "nob.decay" =>
-      _ = value.number(:non_negative)
-    else => fail Mistake { line: value.line, message: "there's no setting called \"{value.name}\"" }
-  }
 }
