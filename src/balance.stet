@@ -57,6 +57,11 @@ spec fn reports(abort: Abort, day: F64, residual: F64) -> Bool {
   }
 }
 
+// No audit in this call has failed, or given any other state.
+spec fn is_from_its_audit(state: Audited) -> Bool {
+  audit never failed and every audit returned audited { identical(audited, state) }
+}
+
 // A feeding adds its nitrogen to the food and to the balance, and changes nothing else.
 spec fn with_food(ledger: Ledger, nitrogen: F64) -> Ledger {
   Ledger { ..ledger, fed: ledger.fed + nitrogen, expected: ledger.expected + nitrogen }
@@ -171,6 +176,7 @@ pub fn Audited.after_feeding(self, nitrogen: NonNegative, day: F64) -> Audited {
   }
 
   claim if succeeds { result.tolerance == @tolerance }
+  claim if succeeds { is_from_its_audit(result) }
   claim if fails abort { reports(abort, day, unaccounted(fed, books)) }
 
   // Only rounding can make a feeding abort a run.
@@ -195,6 +201,7 @@ pub fn Audited.after_dose(self, level: NonNegative, volume: Positive, day: F64) 
   }
 
   claim if succeeds { result.tolerance == @tolerance }
+  claim if succeeds { is_from_its_audit(result) }
   claim if fails abort { reports(abort, day, unaccounted(dosed, books)) }
 
   // A dose never lowers ammonia, and only rounding can make one abort a run.
@@ -223,6 +230,7 @@ pub fn Audited.after_removal(self, capacity: NonNegative, day: F64) -> Audited {
   }
 
   claim if succeeds { result.tolerance == @tolerance }
+  claim if succeeds { is_from_its_audit(result) }
   claim if fails abort { reports(abort, day, unaccounted(treated, books)) }
 
   // A removal never raises ammonia or overdraws it, and touches nothing else in the tank.
@@ -258,6 +266,7 @@ pub fn Audited.after_water_change(
   }
 
   claim if succeeds { result.tolerance == @tolerance }
+  claim if succeeds { is_from_its_audit(result) }
   claim if fails abort { reports(abort, day, unaccounted(mixed, books)) }
 
   // Only rounding can make a water change abort a run, whatever is in the fresh water.
