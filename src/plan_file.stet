@@ -32,16 +32,18 @@ fn Draft.add_line(edit self, line: Int, text: Str) {
   (content, _) = text.cut('#')
   if content.cut('=') is (name, some(value)) and not name.words().has("if") {
     @settings.add(Value { line, name: name.trim(), text: value.trim() })
-    return
+  } else if not content.is_blank() {
+    @add_entry(line, content.words().list())
   }
+}
 
-  words = content.words().list()
-  match words[..] {
-    [] => {}
+fn Draft.add_entry(edit self, line: Int, words: [Str]) {
+  condition_start = words.find("if") else words.size
+  match words[..condition_start] {
     ["ready", "after", count, ..] => @add_ready_line(line, count, words[3..])
     [verb, amount, ..] =>
       @entries.push(parse_entry(line, parse_action(line, verb, amount), words[2..]))
-    [_] => fail unknown_line(line)
+    else => fail unknown_line(line)
   }
 }
 

@@ -163,6 +163,14 @@ test "an entry with a wrong, missing or extra word is refused" {
   expect mistake_in("{words.join(" ")}\n{least_plan}")?.line == 1
 }
 
+test "an entry's `if` is never taken for its amount" {
+  start = each("", "feed", "dose", "remove", "change", "ready", "ready after")
+  expect mistake_in("{start} if ammonia < 1") == Mistake {
+    line: 1,
+    message: "expected NAME = VALUE, feed MG, dose LEVEL, remove MG, change PERCENT% or ready after N",
+  }
+}
+
 test "the ends of each range are accepted" {
   line = each(
     "tolerance = 0",
