@@ -1,24 +1,107 @@
 # nitrify
 
-Simulates ammonia, nitrite, nitrate and bacteria in a new aquarium, through feedings, doses,
-ammonia removals and water changes, and says when it's ready for fish. It aborts if its nitrogen
-accounting fails.
+nitrify simulates a new aquarium, to find the day that it's ready for fish.
 
-    stet build                                        # writes tmp/main
-    tmp/main examples/fishless.plan                   # a table, and the nitrogen balance
-    tmp/main examples/fishless.plan --events          # also a row after each entry that happens
-    tmp/main - --csv < examples/fishless.plan         # every digit, for plotting
-    tmp/main examples/routine.plan --summary          # only the verdict, the peaks and the totals
+Fish waste and uneaten food turn into ammonia, which poisons fish. One population of bacteria, the
+AOB, turns ammonia into nitrite, which is poisonous too. Another, the NOB, turns nitrite into
+nitrate, which is far safer. A new tank has too few of either, so its keeper feeds them and waits,
+often for weeks, until they can keep both poisons low. That's called *cycling* the tank.
 
-The table begins like this. AOB are the bacteria that eat ammonia, and NOB those that eat nitrite.
+You give nitrify a *plan*, which has the starting levels, the bacteria's rate constants, and a
+schedule of feedings, doses, ammonia removals and water changes. It prints the levels over time. It
+also accounts for all of the nitrogen, and aborts if that doesn't add up.
+
+## Finding the day that a tank is ready
+
+This plan is [examples/routine.plan](examples/routine.plan). Its last three lines are the keeper's
+daily routine, which is to change half the water if nitrite is high, to top up the ammonia if it's
+low, and to add fish once both have been low on two days running.
+
+    # A keeper's daily routine for a new 100-liter tank. The rate constants are only an illustration.
+    volume = 100            # liters
+    duration = 56d
+    report_every = 4d
+    tolerance = 1e-6        # mg of nitrogen that may go unaccounted for
+
+    start.ammonia = 2       # mg N/L
+    start.nitrate = 1
+    start.aob = 0.008       # mg N in the bacteria that eat ammonia
+    start.nob = 0.005       # mg N in the bacteria that eat nitrite
+
+    fresh.ammonia = 0.1     # the tap water, in mg N/L
+    fresh.nitrate = 1
+
+    aob.max_growth = 0.8    # per day
+    aob.half_saturation = 1 # mg N/L
+    aob.yield = 0.02
+    aob.decay = 0.05        # per day
+
+    nob.max_growth = 0.6
+    nob.half_saturation = 1.3
+    nob.yield = 0.01
+    nob.decay = 0.04
+
+    change 50% at 1d every 1d if nitrite > 5
+    dose 2 at 0d every 1d if ammonia < 0.25
+    ready after 2 at 1d every 1d if ammonia < 0.25 and nitrite < 0.25
+
+Build the program, which writes tmp/main, and give it the plan:
+
+    stet build
+    tmp/main examples/routine.plan
+
+It prints this:
 
             day     ammonia     nitrite     nitrate         AOB         NOB    residual
                      mg N/L      mg N/L      mg N/L        mg N        mg N        mg N
-         0.0000      2.0000      0.0000      1.0000      0.0100   5.000e-03           0
-         4.0000      3.9574      0.0417      1.0001      0.0883   4.364e-03     2.3e-13
-         8.0000      4.1945      0.4459      1.0011      0.9858   4.887e-03     5.7e-13
+         0.0000      2.0000      0.0000      1.0000   8.000e-03   5.000e-03           0
+         4.0000      1.9741      0.0254      1.0001      0.0551   4.330e-03     2.8e-13
+         8.0000      1.8009      0.1948      1.0007      0.3690   4.266e-03    -5.7e-14
+        12.0000      0.8998      1.0762      1.0043      1.9754   7.110e-03    -1.7e-13
+        16.0000      0.2691      3.4204      1.0242      6.0735      0.0251           0
+        20.0000      0.1597      4.5721      1.1024     12.2060      0.1239     1.1e-12
+        24.0000   2.292e-03      6.0215      1.5360     24.2907      0.7000    -5.7e-13
+        28.0000   1.378e-03      4.4363      4.0979     34.2577      3.9275     8.0e-13
+        32.0000   1.600e-03      0.0442     16.2939     42.4438     14.7400     5.9e-12
+        33.0000   1.617e-03      0.0159     18.2888     44.2536     16.1234     7.3e-12
 
-The residual is the nitrogen in the tank minus what should be there, so it can have either sign.
+    Nitrogen balance, in mg
+      at the start      300.0130
+      + food           3132.8405
+      + fresh water     275.0000
+      - drained        1816.8543
+      at the end       1890.9992
+      residual           7.3e-12
+
+    ready on day 33.00
+
+The last line is the answer. Above it, you can see ammonia fall as the AOB grow, and nitrite rise
+until the NOB catch up. The *residual* is the nitrogen in the tank minus what should be there, so it
+can have either sign.
+
+## Options and exit codes
+
+To compare routines, ask for just a summary:
+
+    tmp/main examples/routine.plan --summary
+
+It prints this, though the first line is there only if the plan has a `ready` line:
+
+    ready on day 33.00
+    highest ammonia: 2.00 mg N/L
+    highest nitrite: 6.42 mg N/L
+    highest nitrate: 18.29 mg N/L
+    feedings: 0, 0.00 mg N in all
+    doses: 16, 3132.84 mg N in all
+    water changes: 5, 250.00 liters in all
+
+The highest levels cover the whole run, also between rows and between entries at one moment. Before
+rounding, they're right to 0.1% at the default accuracy, unless the plan is
+[sensitive](#sensitive-plans).
+
+`--events` adds a row after each entry that happens. `--csv` prints the rows as CSV with every
+digit, for plotting. Neither can be used with `--summary`. To read the plan from standard input,
+give `-` as its name.
 
 | Exit code | Meaning |
 |-|-|
@@ -31,9 +114,9 @@ The residual is the nitrogen in the tank minus what should be there, so it can h
 
 ## The plan
 
-Start from [examples/fishless.plan](examples/fishless.plan). A line is a setting, `name = value`, or
-an entry in the schedule, and `#` begins a comment. Every amount is of nitrogen (N), and a time has
-a unit, as in `30m`, `12h`, `1.5d` or `6w`.
+Start from the plan above, or from [examples/fishless.plan](examples/fishless.plan), which has a
+fixed schedule. A line is a setting, `name = value`, or an entry in the schedule, and `#` begins a
+comment. Every amount is of nitrogen (N), and a time has a unit, as in `30m`, `12h`, `1.5d` or `6w`.
 
 | Setting | Meaning | Default |
 |-|-|-|
@@ -48,6 +131,8 @@ a unit, as in `30m`, `12h`, `1.5d` or `6w`.
 | `aob.half_saturation`, `nob.half_saturation` | the food level that gives half that rate, in mg/L | required |
 | `aob.yield`, `nob.yield` | the share of the nitrogen eaten that becomes bacteria, between 0 and 1 | required |
 | `aob.decay`, `nob.decay` | the death rate, per day | 0 |
+
+An entry says what the keeper does, and when:
 
     feed 50 at 12h                        # adds 50 mg of ammonia nitrogen, once
     feed 50 at 12h every 1d               # and again each day
@@ -82,20 +167,6 @@ equals a limit of 0. The water itself isn't altered, and CSV still shows every d
 follows from it. If a routine matters, see whether it holds at a finer `accuracy`. That may need a
 larger `tolerance`, since more steps leave more rounding in the residual.
 
-`--summary` prints only this, to compare routines. The first line is there only if there's a
-verdict. It can't be used with `--csv` or `--events`.
-
-    ready on day 33.00
-    highest ammonia: 2.00 mg N/L
-    highest nitrite: 6.42 mg N/L
-    highest nitrate: 18.29 mg N/L
-    feedings: 0, 0.00 mg N in all
-    doses: 16, 3132.84 mg N in all
-    water changes: 5, 250.00 liters in all
-
-The highest levels cover the whole run, also between rows and between entries at one moment. Before
-rounding, they're right to 0.1% at the default accuracy, unless the plan is sensitive.
-
 ## An ammonia remover
 
     remove 20 at 1d every 1d if ammonia > 0.5
@@ -104,6 +175,10 @@ rounding, they're right to 0.1% at the default accuracy, unless the plan is sens
 leaves nitrite, nitrate and the bacteria as they were. **If the water holds less, it takes what's
 there,** and the rest of the sachet is wasted. Its `--events` row still says `remove 20`, and it
 counts as one removal, even if it finds nothing.
+
+**A test reads only the water, and not the bacteria,** so a removal just before each test can make
+an uncycled tank "ready". With `remove 200 at 23h every 1d` added, examples/routine.plan is ready on
+day 2, even if it has no bacteria at all.
 
 A plan with a `remove` line, even one that never happens, gets one more line in the closing balance
 and one at the end of the summary. Both give the milligrams that were really taken.
@@ -144,24 +219,37 @@ A step can pass over a peak, or over a whole brief spike. So for `--summary`, a 
 a new highest level is retraced in shorter ones, until none could hide more than 0.01% of it. The
 run itself stays just as it is.
 
-## What's proved, checked and tested
+## What's proved, and what's only tested
 
-The *ledger* is the running count of the nitrogen that should be in the tank. An *audit* compares
-the tank with it, and a *step* is one move forward in time by the solver.
+What's *proved* holds for every plan once it's been read, and with floating-point rounding. What's
+*only tested* held for the plans that were tried. The *ledger* is the running count of the nitrogen
+that should be in the tank. An *audit* compares the tank with it, and a *step* is one move forward in
+time by the solver.
 
-**Proved,** for every plan once it's been read, and with floating-point rounding:
-- No concentration or mass that's kept or printed is negative. A step that would give one is thrown
-  away, and the step that's kept isn't clipped afterward.
-- The ledger opens once, on the plan's tank. A feeding adds its nitrogen. A water change subtracts
-  its share of what's dissolved, and adds the fresh water's ammonia, nitrite and nitrate. A step
-  leaves the ledger alone.
-- A reading that equals a limit, to within 1e-12 times it, is neither above it nor below it.
-- A dose is skipped exactly when its condition fails, the ammonia equals its level or is above it,
-  or what it would add rounds to nothing. Otherwise it raises the ammonia to that level, and the
-  ledger gains the difference as food.
-- A removal takes its amount of ammonia, or all that's there if that's less, and the ledger counts
-  just that as removed. Nitrite, nitrate, the bacteria and the ledger's totals for food, fresh water
-  and drained water stay exactly as they were.
+Three limits apply to every proof:
+- The tank and the ledger both round to about 16 digits. An audit can't see rounding that both
+  share. And the trace that's left by `change 99.9999%` can be too far off to equal its true level.
+- The proofs are about the run itself. That each row, the closing balance and the summary show the
+  right numbers from it is only tested.
+- Nothing proves that a run finishes.
+
+### No amount is negative
+
+**It's proved** that no concentration or mass that's kept or printed is negative. A step that would
+give one is thrown away, and the step that's kept isn't clipped afterward. That each printed amount
+is finite is checked as the program runs.
+
+**It's only tested** that the methods clip nothing inside a step, by testing that they conserve
+nitrogen.
+
+### The nitrogen adds up, or the run aborts
+
+The balance itself is checked as the program runs. **These are proved** of that check:
+- The ledger opens once, on the plan's tank, and a step leaves it alone.
+- A feeding adds its nitrogen to the ledger, and what a dose adds counts as food too. A water change
+  subtracts its share of what's dissolved, and adds the fresh water's ammonia, nitrite and nitrate.
+  A removal counts just what it took, and leaves the totals for food, fresh water and drained water
+  exactly as they were.
 - Every step of the run, feeding, dose, removal and water change is audited, and passes exactly when
   the residual is within the plan's tolerance. No row is printed from a state that hasn't passed. A
   failed audit ends the run, and the exit code isn't 0.
@@ -170,41 +258,64 @@ the tank with it, and a *step* is one move forward in time by the solver.
 - A feeding, a dose, a removal or a water change can't abort a run that has 1e-7 mg of its tolerance
   to spare. This is proved for up to 1 kg of nitrogen in each form or feeding, 5 kg in all, 10,000
   liters, and 100 mg/L of each form in the fresh water, and for a removal of any size.
+
+**It's only tested** that a step conserves nitrogen, on generated tanks whose rates differ by up to
+18 powers of ten.
+
+### The schedule is followed
+
+**These are proved:**
 - Entries come up in order of time. In a run that lasts its whole duration, each comes up exactly
   once for each of its times.
 - A feeding, a removal or a water change then happens exactly when its condition is true of the
   water as it was before any entry at that moment.
-- The verdict is "ready" exactly when N tests running have first passed, and the run goes no
-  further. That the test comes before the other entries at its moment is only tested.
+- A reading that equals a limit, to within 1e-12 times it, is neither above it nor below it.
+- A dose is skipped exactly when its condition fails, the ammonia equals its level or is above it,
+  or what it would add rounds to nothing. Otherwise it raises the ammonia to that level.
+- A removal takes its amount of ammonia, or all that's there if that's less. Nitrite, nitrate and
+  the bacteria stay exactly as they were.
+
+**Only tests cover** how a water change mixes each form, the order of events at the same moment, and
+when rows are due.
+
+### The verdict follows the tests of the water, and a sensitive plan gets a warning
+
+**These are proved:**
+- The verdict is "ready" exactly when N tests running have first passed, and the run goes no further.
 - A run that exits with 0 gives the warning for a sensitive plan once if its plan is sensitive, and
-  no other run gives it. That the line reaches standard error, and names the right populations, is
-  only tested.
-- No level at the start, at the end of a step or after an entry is above its highest, before
-  rounding. Finding a peak inside a step is only tested, and so is that the highest isn't too high.
+  no other run gives it.
+
+**It's only tested** that the water is tested before the other entries at its moment, and that the
+warning reaches standard error and names the right populations.
+
+### The levels are accurate
+
+**These are proved:**
 - Each step is given the plan's rate constants, and its *estimated* error in all five amounts meets
-  the plan's `accuracy`. That the estimate is any good is only tested. Less is asked of a level
-  below 0.001 mg/L, so the digits of a trace such as 4.474e-32 may all be wrong.
+  the plan's `accuracy`. Less is asked of a level below 0.001 mg/L, so the digits of a trace such as
+  4.474e-32 may all be wrong.
+- No level at the start, at the end of a step or after an entry is above its highest, before
+  rounding.
 
-Two limits apply to all of these:
-- The tank and the ledger both round to about 16 digits. An audit can't see rounding that both
-  share. And the trace that's left by `change 99.9999%` can be too far off to equal its true level.
-- They're about the run itself. That each row, the closing balance and the summary show the right
-  numbers from it is only tested.
+**These are only tested,** and none of them bounds a whole run's error for a sensitive plan:
+- The methods solve the equations above for the whole time between events, and the estimate is good
+  enough that the true error follows `accuracy`. They're compared with Monod's exact solution and a
+  plain explicit solver, and whole runs of mild plans with a [plain model](src/plain_model.tests).
+  Runs with half-saturations down to 1e-12 have [a model of their own](src/sharp_model.tests).
+- A stiff tank, in which fast and slow changes coexist, still takes long steps.
+- A peak inside a step is found, and the highest levels are neither too low nor too high by more
+  than 0.1%. They're compared with the plain model, and with the exact heights of spikes down to
+  1e-30 days long.
 
-**Checked at run time:** the balance itself, and that each amount that's printed is finite. Nothing
-proves that a step conserves nitrogen, or that a run finishes.
+### The plan is read, and the answer is printed, correctly
 
-**Only tested:**
-- That the methods conserve nitrogen, and so clip nothing inside a step, on generated tanks whose
-  rates differ by up to 18 powers of ten.
-- That the methods solve the equations above for the whole time between events, and that the true
-  error follows `accuracy`. They're compared with Monod's exact solution and a plain explicit
-  solver, and whole runs of mild plans with a [plain model](src/plain_model.tests). Runs with
-  half-saturations down to 1e-12 have [a model of their own](src/sharp_model.tests). Stiff tanks are
-  also tested to take long steps. None of this bounds a whole run's error for a sensitive plan.
-- That the highest levels are right to 0.1% unless the plan is sensitive, against the plain model
-  and the exact heights of spikes down to 1e-30 days long. The summary's counts and totals are
-  compared with the plain model too.
-- How a water change mixes each form, the order of events at the same moment, and when rows are due.
-- The reading of plans, the text of rows, balances, verdicts, summaries, warnings and aborts, and
-  which exit code a failure gets. That includes rounding halfway up in the summary and the verdict.
+**Only tests cover** the reading of plans, the text of rows, balances, verdicts, summaries, warnings
+and aborts, and which exit code a failure gets. That includes rounding halfway up in the summary and
+the verdict. The summary's counts and totals are compared with the plain model.
+
+## Working on the program
+
+`stet prove` proves the claims, and `stet test --scripts` runs the tests. Each module's tests are
+beside it in src/, those of the whole command are in src/main.tests and src/end_to_end/, and
+test/run.sh tries the built program on long plans. [NOTES.md](NOTES.md) has the rules that must
+always hold, and the finer ones that this page leaves out.
